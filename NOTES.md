@@ -1,0 +1,15 @@
+# Notes
+
+## Open questions
+- The spec gives no sign for a score. This follows the usual log-likelihood ratio: a positive score says 0, a negative one says 1, and 0 says nothing.
+- The spec doesn't say whether a check holds when nothing is known about one of its bits. Here it doesn't, or silence would decode as a block of zeros.
+- Some sizes can't keep every two checks from sharing two bits. Those are refused, with the least parity that would do.
+
+## Rules that must always hold
+1. I'm told of success only when every parity check holds.
+2. A failure lists the checks that don't hold, all of them and no others.
+3. A complete, undamaged block always decodes to my exact payload.
+4. No two checks in a built code share more than one bit.
+5. Scores that I add later add to those that I've already given. None is lost, and their order doesn't matter.
+6. A bit that there's no evidence for is never guessed. If every score that I give has the right sign or is 0, I never get a wrong payload.
+7. The same seed and sizes always build the same code, so that a sender and a receiver agree.
