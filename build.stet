@@ -1,0 +1,161 @@
+// Chooses a graph from a seed and the wanted sizes.
+//
+// The core is laid out as in Wi-Fi's codes, so that it can be encoded in one pass. Its layers form
+// a chain, with a column of parity between each one and the next, and one more column, the hub,
+// joins the first, middle and last layers. The payload's edges are random. Any parity beyond the
+// core extends it a layer at a time, as in 5G's codes.
+
+import random { Rng }
+import ./draft { Draft }
+import ./graph { Graph, Width, lanes }
+
+// With fewer layers the hub would join two neighbors, which already share a bit of the chain.
+const least_core_layers = 5
+
+// Wider is faster, but a core with fewer layers than this repairs less.
+const wanted_core_layers = 8
+
+const widths: List<Width> = [32, 16, 8, 4, 2, 1]
+
+// Returns how many pairs of checks the chain and the hub leave free, in a core of single checks.
+fn free_pairs(checks: Size) -> Int { checks * (checks - 1) / 2 - (checks - 1) - 3 }
+
+// Each payload bit needs a pair of checks that no other bit has.
+pub fn least_parity_bits(payload_bits: Size) -> Size {
+  var checks = max(least_core_layers, (2 * payload_bits).isqrt())
+  while free_pairs(checks) < payload_bits { checks += 1 }
+  checks
+}
+
+pub fn build(seed: Int, payload_bits: Size, parity_bits: Size) -> Graph {
+  require parity_bits >= least_parity_bits(payload_bits)
+
+  var rng = random.new(seed)
+  var draft = build_core(edit rng, payload_bits, parity_bits)
+  core_layers = draft.layers.size
+  extend(edit draft, edit rng, payload_bits, parity_bits)
+  Graph {
+    width: draft.width,
+    payload_bits,
+    check_count: parity_bits,
+    core_layers,
+    layers: draft.layers,
+  }
+}
+
+// Returns the strongest core that fits.
+fn build_core(edit rng: Rng, payload_bits: Size, core_bits: Size) -> Draft {
+  usable = widths.filter(width => width == 1 or core_bits / width >= wanted_core_layers)
+  for degree in [4, 3] {
+    var draft = chain(usable[0], payload_bits, core_bits)
+    if deal_payload(edit draft, edit rng, payload_bits, degree) { return draft }
+  }
+
+  for width in usable {
+    var draft = chain(width, payload_bits, core_bits)
+    if pair_payload(edit draft, edit rng, payload_bits) { return draft }
+  }
+
+  panic("at a width of 1, the least parity has a free pair of checks for each payload bit")
+}
+
+// Returns a core whose parity is connected, and whose payload isn't yet.
+fn chain(width: Width, payload_bits: Size, core_bits: Size) -> Draft {
+  layer_count = core_bits / width
+  hub = payload_bits.ceil_div(width)
+
+  // The links are sent in an order that keeps halving the gaps between them, so that the whole
+  // chain is covered evenly wherever a sender stops.
+  var order = List.filled_by(layer_count - 1, link => link)
+  order.sort_by(link => u64(link + 1).reverse_bits())
+  var columns = List.filled(order.size, 0)
+  for place, link in order { columns[link] = hub + 1 + place }
+
+  var draft = Draft(width)
+  draft.add_columns(hub + layer_count)
+  for column in columns { draft.add_layer(column) }
+  draft.add_layer(none)
+
+  var is_whole = true
+  for link, column in columns {
+    is_whole &= draft.connect(link, column, 0) and draft.connect(link + 1, column, 0)
+  }
+
+  // The two equal shifts cancel, so the sum of all the layers has the hub just once, with no shift.
+  for (layer, shift) in [(0, 1), (layer_count / 2, 0), (layer_count - 1, 1)] {
+    is_whole &= draft.connect(layer, hub, shift)
+  }
+
+  if not is_whole { panic("no two of the hub's layers are neighbors") }
+  draft
+}
+
+// Puts each payload column in `degree` random layers. Returns false if they don't all fit.
+fn deal_payload(edit draft: Draft, edit rng: Rng, payload_bits: Size, degree: Int) -> Bool {
+  var deck = Deck { cards: List.filled_by(draft.layers.size, layer => layer) }
+  for column in 0..payload_bits.ceil_div(draft.width) {
+    for _ in 0..degree {
+      shift = rng.below(lanes)
+      if not deck.deal(edit rng, layer => draft.connect(layer, column, shift)) { return false }
+    }
+  }
+
+  true
+}
+
+// Puts each payload column in two layers, which is the last resort when parity is scarce. It draws
+// from a list of all the free pairs, and so can use every one. Returns false if there are too few.
+fn pair_payload(edit draft: Draft, edit rng: Rng, payload_bits: Size) -> Bool {
+  var pairs = draft.free_pairs()
+  columns = payload_bits.ceil_div(draft.width)
+  if pairs.size < columns { return false }
+
+  rng.shuffle(edit pairs)
+  for column, (first, second, shift) in pairs[..columns] {
+    is_added = draft.connect(first, column, 0) and draft.connect(second, column, shift)
+    if not is_added { panic("each free pair is used only once") }
+  }
+
+  true
+}
+
+// Adds layers until there are `check_count` checks.
+fn extend(edit draft: Draft, edit rng: Rng, payload_bits: Size, check_count: Size) {
+  payload_columns = payload_bits.ceil_div(draft.width)
+  var deck = Deck { cards: List.filled_by(payload_columns + draft.layers.size, column => column) }
+  for layer in draft.layers.size..check_count.ceil_div(draft.width) {
+    parity = payload_columns + layer
+    draft.add_columns(1)
+    draft.add_layer(parity)
+    for _ in 0..4 {
+      shift = rng.below(lanes)
+      if not deck.deal(edit rng, column => draft.connect(layer, column, shift)) { break }
+    }
+
+    if not draft.connect(layer, parity, 0) { panic("a new column can join any layer") }
+  }
+}
+
+// Deals numbers in a random order, and each about as often as the others.
+type Deck { cards: List<Size>, pile: List<Size> = [] }
+
+// Offers cards until one is accepted, and returns false if none is. A card that's refused stays on
+// the pile for next time.
+fn Deck.deal(edit self, edit rng: Rng, accept: fn(Size) -> Bool) -> Bool {
+  for at in reverse 0..@pile.size {
+    if accept(@pile[at]) {
+      _ = @pile.remove(at)
+      return true
+    }
+  }
+
+  rng.shuffle(edit @cards)
+  for at, card in @cards {
+    if accept(card) {
+      @pile = @cards[at + 1..] + @cards[..at] + @pile
+      return true
+    }
+  }
+
+  false
+}

@@ -1,0 +1,53 @@
+// Says which bits each check covers.
+//
+// The code is quasi-cyclic. Its bits come in columns and its checks in layers, `width` of each to a
+// group, and a place in a group is a lane. An edge joins a layer to a column: the check in lane t
+// covers the bit in lane t + shift, wrapping around. So the checks of a layer have no bit in
+// common, and one vector instruction can work on all of them.
+//
+// A block is the payload and then the parity. If the payload doesn't fill its columns, the first
+// column begins with padding, which is always 0 and is never sent. The last layer and its column
+// may be cut short.
+
+// A vector always has this many lanes. A narrower group is repeated to fill it.
+pub const lanes = 32
+
+pub type Lane = Int where 0 <= it < lanes
+pub type Width = Int where it is 1 | 2 | 4 | 8 | 16 | 32
+
+pub data Edge { column: Size, shift: Lane }
+
+// `parity` is the column that the encoder works out from this layer's other edges. Its edge has no
+// shift. The core's last layer has none, as it follows from the layers before it.
+pub data Layer { edges: List<Edge>, parity: Size? = none }
+
+// The first `core_layers` layers make a code by themselves. Each later layer extends it, with a
+// column of parity that no other layer covers.
+pub data Graph {
+  width: Width,
+  payload_bits: Size,
+  check_count: Size,
+  core_layers: Size,
+  layers: List<Layer>,
+}
+
+pub fn Graph.block_bits(self) -> Int { @payload_bits + @check_count }
+pub fn Graph.payload_columns(self) -> Int { @payload_bits.ceil_div(@width) }
+pub fn Graph.column_count(self) -> Int { @payload_columns() + @layers.size }
+pub fn Graph.padding(self) -> Int { @payload_columns() * @width - @payload_bits }
+
+// Returns where a column's lane is in the block. That's outside the block for padding, and for
+// what's cut from the last column.
+pub fn Graph.position(self, column: Size, lane: Lane) -> Int {
+  column * @width - @padding() + lane % @width
+}
+
+// Returns the positions of the bits that a check covers.
+pub fn Graph.bits_in(self, check: Size) -> List<Int> {
+  require check < @check_count
+
+  lane = check % @width
+  @layers[check / @width].edges
+    .map(edge => @position(edge.column, (lane + edge.shift) % lanes))
+    .filter(position => 0 <= position < @block_bits())
+}

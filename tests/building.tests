@@ -1,0 +1,58 @@
+import ldpc { Code, TooLittleParity }
+import ./helpers { Recipe, all_checks, least_parity }
+
+// Returns the checks that cover each bit.
+fn checks_by_bit(code: Code) -> List<List<Int>> {
+  var checks = List.filled(code.block_bits(), List<Int>())
+  for check, bits in all_checks(code) {
+    for bit in bits { checks[bit].push(check) }
+  }
+
+  checks
+}
+
+fn expect_well_formed(code: Code) {
+  var pairs = Set<(Int, Int)>()
+  for bit, checks in checks_by_bit(code) {
+    expect checks.size >= if bit < code.payload_bits() { 2 } else { 1 }
+    for at, second in checks {
+      for first in checks[..at] {
+        expect first != second and not pairs.has((first, second))
+        pairs.add((first, second))
+      }
+    }
+  }
+}
+
+test "every bit is checked, and no two checks share more than one" (recipe: Recipe) {
+  expect_well_formed(recipe.code())
+}
+
+test "that holds for every small size" {
+  payload_bits = each(0..=24)
+  expect_well_formed(Code(1, payload_bits, least_parity(payload_bits) + each(0..=12)))
+}
+
+test "that holds where parity is scarce" {
+  expect_well_formed(Code(2, 2000, each(65, 66, 72, 90, 128, 160)))
+}
+
+test "a code has the sizes that were asked for" {
+  code = Code(3, 1001, 333)
+  expect (code.payload_bits(), code.check_count(), code.block_bits()) == (1001, 333, 1334)
+}
+
+test "each check covers only a few bits" {
+  expect all_checks(Code(4, 2048, 2048)).all(bits => bits.size <= 8)
+}
+
+test "too little parity is refused, with the least that would do" {
+  expect Code(5, 1000, 46) fails TooLittleParity { payload_bits: 1000, least_parity_bits: 47 }
+  expect Code(5, 1000, 47).check_count() == 47
+  expect Code(5, 1, 4) fails TooLittleParity { payload_bits: 1, least_parity_bits: 5 }
+}
+
+test "the seed decides the code" {
+  expect all_checks(Code(6, 100, 100)) == all_checks(Code(6, 100, 100))
+  expect all_checks(Code(6, 100, 100)) != all_checks(Code(7, 100, 100))
+}
