@@ -3,6 +3,7 @@
 pub module
 
 import ./build
+import ./encode
 import ./graph { Graph }
 
 // The sizes can't keep every two checks from sharing two bits.
@@ -11,6 +12,14 @@ pub data TooLittleParity { payload_bits: Size, least_parity_bits: Size }
 TooLittleParity is Shown {
   fn text(self) -> Text {
     "a payload of {@payload_bits} bits needs at least {@least_parity_bits} bits of parity"
+  }
+}
+
+pub data WrongPayloadSize { bits: Size, expected: Size }
+
+WrongPayloadSize is Shown {
+  fn text(self) -> Text {
+    "the payload has {@bits} bits, but the code is for {@expected}"
   }
 }
 
@@ -38,4 +47,11 @@ pub fn Code.bits_in(self, check: Size) -> List<Int> {
   require check < @check_count()
 
   @graph.bits_in(check)
+}
+
+// Returns a complete block, which is the payload and then its parity.
+pub fn Code.encode(self, payload: [Bool]) -> List<Bool> fails WrongPayloadSize {
+  expected = @payload_bits()
+  if payload.size != expected { fail WrongPayloadSize { bits: payload.size, expected } }
+  encode.encode(@graph.value, payload)
 }

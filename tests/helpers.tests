@@ -1,4 +1,5 @@
 import ldpc { Code }
+import random
 
 // The sizes are small enough to be quick, and large enough to reach every width.
 pub data Recipe { seed: Int, payload_bits: UpTo600, spare_parity: UpTo300 }
@@ -17,4 +18,14 @@ pub fn Recipe.code(self) -> Code {
 
 pub fn all_checks(code: Code) -> List<List<Int>> {
   List.filled_by(code.check_count(), check => code.bits_in(check))
+}
+
+pub fn random_payload(code: Code, seed: Int) -> List<Bool> {
+  var rng = random.new(seed)
+  List.filled_by(code.payload_bits(), _ => rng.chance(0.5))
+}
+
+pub fn is_codeword(code: Code, block: [Bool]) -> Bool {
+  block.size == code.block_bits()
+    and all_checks(code).all(bits => bits.count(bit => block[bit]) % 2 == 0)
 }

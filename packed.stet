@@ -1,0 +1,47 @@
+// Works on a block that's packed into one word for each column, with a bit for each lane. A single
+// operation then covers all the checks of a layer.
+
+import masks
+import ./graph { Graph, Layer, lanes }
+
+// Returns a word for each column, whose bits say which values pass the test. The values may be
+// just the start of a block. Padding and anything past their end is 0.
+pub simd fn pack<T>(graph: Graph, values: [T], test: fn(T) -> Bool) -> List<u32> {
+  var words = List.filled(graph.column_count(), u32(0))
+  padding = graph.padding()
+  for column, edit word in words {
+    start = column * graph.width - padding
+    word = if graph.width == lanes and 0 <= start <= values.size - lanes {
+      masks.bitmask_x32(lane => test(values[start + lane]))
+    } else {
+      masks.bitmask_x32(lane => values.get(start + lane % graph.width) is some(v) and test(v))
+    }
+  }
+
+  words
+}
+
+// Returns the block that the words hold.
+pub simd fn unpack(graph: Graph, words: [u32]) -> List<Bool> {
+  var bits = List.filled(graph.block_bits(), false)
+  padding = graph.padding()
+  for column, word in words {
+    start = column * graph.width - padding
+    if graph.width == lanes and 0 <= start <= bits.size - lanes {
+      for lane in 0..lanes { bits[start + lane] = (word >> lane) & 1 == 1 }
+    } else {
+      for at in max(start, 0)..min(start + graph.width, bits.size) {
+        bits[at] = (word >> (at - start)) & 1 == 1
+      }
+    }
+  }
+
+  bits
+}
+
+// Returns the checks of a layer that cover an odd number of the words' bits.
+pub fn odd_lanes(layer: Layer, words: [u32]) -> u32 {
+  var odd: u32 = 0
+  for edge in layer.edges { odd ^= words[edge.column].rotate_right(edge.shift) }
+  odd
+}
