@@ -5,6 +5,11 @@ pub module
 import ./build
 import ./encode
 import ./graph { Graph }
+import ./guess
+
+// How sure a receiver is of a bit. A positive score says that it's 0, a negative one that it's 1,
+// and 0 says nothing. Any scale will do, as long as all of a block's scores use the same one.
+pub type Score = i8
 
 // The sizes can't keep every two checks from sharing two bits.
 pub data TooLittleParity { payload_bits: Size, least_parity_bits: Size }
@@ -20,6 +25,15 @@ pub data WrongPayloadSize { bits: Size, expected: Size }
 WrongPayloadSize is Shown {
   fn text(self) -> Text {
     "the payload has {@bits} bits, but the code is for {@expected}"
+  }
+}
+
+// Some of the scores are for positions that the block doesn't have.
+pub data OutsideBlock { start: Int, count: Size, block_bits: Int }
+
+OutsideBlock is Shown {
+  fn text(self) -> Text {
+    "{@count} scores from position {@start} don't fit in a block of {@block_bits} bits"
   }
 }
 
@@ -54,4 +68,42 @@ pub fn Code.encode(self, payload: [Bool]) -> List<Bool> fails WrongPayloadSize {
   expected = @payload_bits()
   if payload.size != expected { fail WrongPayloadSize { bits: payload.size, expected } }
   encode.encode(@graph.value, payload)
+}
+
+pub type Outcome = decoded(Decoded) | stuck(Stuck)
+
+// Every check holds for `block`, which begins with `payload`.
+pub data Decoded { payload: List<Bool>, block: List<Bool> }
+
+// `guess` has the decoder's last view of each bit of the block: 1 for a 0, -1 for a 1, and 0 if it
+// has no idea. `unmet_checks` lists, in order, the checks that don't hold for that guess, which
+// includes any with an unknown bit.
+pub data Stuck { unmet_checks: List<Size>, guess: List<Score> }
+
+// Gathers the evidence for one block. `totals` has the sum of all the scores for each bit.
+pub type Receiver { pub readonly code: Code, pub readonly totals: List<Int> }
+
+pub fn Receiver.new(code: Code) -> Receiver {
+  Receiver { code, totals: List.filled(code.block_bits(), 0) }
+}
+
+// Adds scores for the bits from position `start` on. Pieces may come in any order, and a bit that's
+// heard twice gets the sum of its scores.
+pub fn Receiver.add(edit self, start: Int, scores: [Score]) fails OutsideBlock {
+  if start < 0 or start > @totals.size - scores.size {
+    fail OutsideBlock { start, count: scores.size, block_bits: @totals.size }
+  }
+
+  for at, score in scores { @totals[start + at] += score }
+}
+
+// Decodes the block from the evidence so far.
+pub fn Receiver.decode(self) -> Outcome { judge(@code, @totals.map(total => i8(total.sign()))) }
+
+fn judge(code: Code, take signs: List<Score>) -> Outcome {
+  unmet_checks = guess.unmet_checks(code.graph.value, signs)
+  if not unmet_checks.is_empty() { return :stuck(Stuck { unmet_checks, guess: signs }) }
+
+  block = signs.map(sign => sign < 0)
+  :decoded(Decoded { payload: copy block[..code.payload_bits()], block })
 }

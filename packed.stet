@@ -45,3 +45,10 @@ pub fn odd_lanes(layer: Layer, words: [u32]) -> u32 {
   for edge in layer.edges { odd ^= words[edge.column].rotate_right(edge.shift) }
   odd
 }
+
+// Returns the checks of a layer that cover any of the words' bits.
+pub fn touched_lanes(layer: Layer, words: [u32]) -> u32 {
+  var touched: u32 = 0
+  for edge in layer.edges { touched |= words[edge.column].rotate_right(edge.shift) }
+  touched
+}

@@ -1,4 +1,4 @@
-import ldpc { Code }
+import ldpc { Code, Outcome, Receiver, Score }
 import random
 
 // The sizes are small enough to be quick, and large enough to reach every width.
@@ -28,4 +28,39 @@ pub fn random_payload(code: Code, seed: Int) -> List<Bool> {
 pub fn is_codeword(code: Code, block: [Bool]) -> Bool {
   block.size == code.block_bits()
     and all_checks(code).all(bits => bits.count(bit => block[bit]) % 2 == 0)
+}
+
+pub fn clean_scores(bits: [Bool], strength: Score = 20) -> List<Score> {
+  bits.map(bit => if bit { -strength } else { strength })
+}
+
+pub fn receive(code: Code, scores: [Score]) -> Receiver {
+  var receiver = Receiver(code)
+  receiver.add(0, scores)
+  receiver
+}
+
+pub fn payload_of(outcome: Outcome) -> List<Bool>? {
+  :decoded(decoded) = outcome else return none
+  decoded.payload
+}
+
+// Tests an outcome against the list of checks, a bit at a time.
+pub fn expect_honest(code: Code, outcome: Outcome) {
+  match outcome {
+    :decoded(decoded) => {
+      expect is_codeword(code, decoded.block)
+      expect decoded.payload == decoded.block[..code.payload_bits()]
+    }
+    :stuck(stuck) => {
+      var unmet = List<Size>()
+      for check, bits in all_checks(code) {
+        is_odd = bits.count(bit => stuck.guess[bit] < 0) % 2 == 1
+        if is_odd or bits.any(bit => stuck.guess[bit] == 0) { unmet.push(check) }
+      }
+
+      expect stuck.guess.size == code.block_bits()
+      expect stuck.unmet_checks == unmet and not unmet.is_empty()
+    }
+  }
 }
