@@ -19,6 +19,16 @@ pub fn Guess.unmet_lanes(self, layer: Layer) -> u32 {
   packed.odd_lanes(layer, @ones) | packed.touched_lanes(layer, @unknown)
 }
 
+pub fn meets_every_check(graph: Graph, scores: [i8]) -> Bool {
+  guess = Guess.of(graph, scores)
+  for at, layer in graph.layers {
+    unmet = guess.unmet_lanes(layer)
+    if unmet != 0 and unmet.trailing_zeros() < graph.check_count - at * graph.width { return false }
+  }
+
+  true
+}
+
 // Returns the checks that don't hold for the scores' signs, in order.
 pub fn unmet_checks(graph: Graph, scores: [i8]) -> List<Size> {
   guess = Guess.of(graph, scores)

@@ -6,6 +6,7 @@ import ./build
 import ./encode
 import ./graph { Graph }
 import ./guess
+import ./min_sum
 
 // How sure a receiver is of a bit. A positive score says that it's 0, a negative one that it's 1,
 // and 0 says nothing. Any scale will do, as long as all of a block's scores use the same one.
@@ -73,7 +74,7 @@ pub fn Code.encode(self, payload: [Bool]) -> List<Bool> fails WrongPayloadSize {
 pub type Outcome = decoded(Decoded) | stuck(Stuck)
 
 // Every check holds for `block`, which begins with `payload`.
-pub data Decoded { payload: List<Bool>, block: List<Bool> }
+pub data Decoded { payload: List<Bool>, block: List<Bool>, rounds: Size }
 
 // `guess` has the decoder's last view of each bit of the block: 1 for a 0, -1 for a 1, and 0 if it
 // has no idea. `unmet_checks` lists, in order, the checks that don't hold for that guess, which
@@ -97,13 +98,19 @@ pub fn Receiver.add(edit self, start: Int, scores: [Score]) fails OutsideBlock {
   for at, score in scores { @totals[start + at] += score }
 }
 
-// Decodes the block from the evidence so far.
-pub fn Receiver.decode(self) -> Outcome { judge(@code, @totals.map(total => i8(total.sign()))) }
+// Decodes the block from the evidence so far, which it leaves as it is. It stops as soon as every
+// check holds, and takes no rounds at all for a block that's complete and undamaged.
+pub fn Receiver.decode(self, max_rounds: Size = 50) -> Outcome {
+  as_heard = @totals.map(total => i8(total.sign()))
+  if guess.meets_every_check(@code.graph.value, as_heard) { return decoded(@code, as_heard, 0) }
 
-fn judge(code: Code, take signs: List<Score>) -> Outcome {
-  unmet_checks = guess.unmet_checks(code.graph.value, signs)
-  if not unmet_checks.is_empty() { return :stuck(Stuck { unmet_checks, guess: signs }) }
+  proposal = min_sum.propose(@code.graph.value, @totals, max_rounds)
+  unmet_checks = guess.unmet_checks(@code.graph.value, proposal.signs)
+  if unmet_checks.is_empty() { return decoded(@code, proposal.signs, proposal.rounds) }
+  :stuck(Stuck { unmet_checks, guess: proposal.signs })
+}
 
+fn decoded(code: Code, signs: [Score], rounds: Size) -> Outcome {
   block = signs.map(sign => sign < 0)
-  :decoded(Decoded { payload: copy block[..code.payload_bits()], block })
+  :decoded(Decoded { payload: copy block[..code.payload_bits()], block, rounds })
 }

@@ -34,6 +34,15 @@ pub fn clean_scores(bits: [Bool], strength: Score = 20) -> List<Score> {
   bits.map(bit => if bit { -strength } else { strength })
 }
 
+// Sends each bit as 1 or -1, with normal noise of this standard deviation.
+pub fn noisy_scores(bits: [Bool], noise: F64, seed: Int) -> List<Score> {
+  var rng = random.stream(seed, 1)
+  bits.map(bit => {
+    level = (if bit { -1.0 } else { 1.0 }) + noise * rng.normal()
+    i8((24.0 * level).round().to_int_clamped(-127, 127))
+  })
+}
+
 pub fn receive(code: Code, scores: [Score]) -> Receiver {
   var receiver = Receiver(code)
   receiver.add(0, scores)

@@ -10,7 +10,7 @@ test "an undamaged block decodes, however weak or strong its scores" (recipe: Re
     i8(if bit { rng.between(-128, -1) } else { rng.between(1, 127) })
   })
 
-  expect payload_of(receive(code, scores).decode()) == payload
+  expect payload_of(receive(code, scores).decode(max_rounds: 0)) == payload
 }
 
 test "a wrong or missing bit fails just the checks that cover it" {
@@ -18,7 +18,7 @@ test "a wrong or missing bit fails just the checks that cover it" {
   bit = each(0..80)
   var scores = clean_scores(code.encode(random_payload(code, 1)))
   scores[bit] = each(0, -scores[bit])
-  :stuck(stuck) = receive(code, scores).decode() else panic("it decoded")
+  :stuck(stuck) = receive(code, scores).decode(max_rounds: 0) else panic("it decoded")
   expect stuck.unmet_checks
     == List.filled_by(35, check => check).filter(check => code.bits_in(check).has(bit))
 }
@@ -27,7 +27,7 @@ test "the outcome is honest for any scores" (recipe: Recipe, seed: Int) {
   code = recipe.code()
   var rng = random.new(seed)
   scores = List.filled_by(code.block_bits(), _ => i8(rng.between(-9, 9)))
-  expect_honest(code, receive(code, scores).decode())
+  expect_honest(code, receive(code, scores).decode(max_rounds: 5))
 }
 
 test "silence isn't a block of zeros" {

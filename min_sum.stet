@@ -1,0 +1,170 @@
+// Improves a guess by passing messages between bits and checks. It uses the layered min-sum rule:
+// each check tells each of its bits what the others imply, as surely as the least sure of them, and
+// the next layer hears of it at once. This only proposes a guess, which guess.stet then judges.
+
+import masks
+import ./graph { Graph, Lane, Layer, lanes }
+import ./guess { Guess }
+import ./packed
+
+// The evidence is scaled until its strongest bit is this many bits wide.
+const evidence_width = 10
+
+// One check can overrule the strongest evidence. Yet a message is so far below what a belief can
+// hold that a belief which has saturated still looks certain when one is taken back out of it.
+const strongest_message: u16 = 2047
+
+type Row = [i16; lanes]
+
+// The belief in each bit of a column, turned so that `row` starts at lane `turn`. The row is stored
+// twice over, so that a single load can read it at any other turn.
+type Column { row: [i16; 2 * lanes] }
+
+type Beliefs { columns: List<Column>, turns: List<u8> }
+
+// `signs` has 1, -1 or 0 for each bit of the block.
+pub data Proposal { signs: List<i8>, rounds: Size }
+
+// Runs until every check holds, or for `max_rounds`.
+pub fn propose(graph: Graph, totals: [Int], max_rounds: Size) -> Proposal {
+  require totals.size == graph.block_bits()
+
+  var beliefs = initial_beliefs(graph, totals)
+  var messages = List.filled(graph.layers.sum(layer => layer.edges.size), [i16(0); lanes])
+  var guess = Guess {
+    ones: List.filled(graph.column_count(), 0),
+    unknown: List.filled(graph.column_count(), 0),
+  }
+
+  var rounds = 0
+  loop {
+    read_guess(beliefs, edit guess)
+    if rounds == max_rounds or graph.layers.all(layer => guess.unmet_lanes(layer) == 0) { break }
+    run_round(graph.layers, edit beliefs, edit messages)
+    rounds += 1
+  }
+
+  Proposal { signs: signs_of(graph, guess), rounds }
+}
+
+// The rule doesn't depend on the scale, so this picks the one that makes best use of 16 bits.
+simd fn initial_beliefs(graph: Graph, totals: [Int]) -> Beliefs {
+  var magnitudes = 0
+  for total in totals { magnitudes |= total.abs() }
+  up = max(evidence_width - magnitudes.bit_width(), 0)
+  down = max(magnitudes.bit_width() - evidence_width, 0)
+
+  var columns = List<Column>()
+  columns.reserve(graph.column_count())
+  padding = graph.padding()
+  for column in 0..graph.column_count() {
+    start = column * graph.width - padding
+    var row = [i16(0); lanes]
+    if graph.width == lanes and down == 0 and 0 <= start <= totals.size - lanes {
+      // These totals fit in `evidence_width` bits, so nothing wraps.
+      for lane in 0..lanes { row[lane] = i16.wrap(totals[start + lane]) <<% (up & 15) }
+    } else {
+      for lane in 0..graph.width {
+        row[lane] = if start + lane < 0 {
+          i16.max_value()  // Padding is certain to be 0.
+        } else {
+          scaled(totals.get(start + lane) else 0, up, down)
+        }
+      }
+
+      for lane in graph.width..lanes { row[lane] = row[lane - graph.width] }
+    }
+
+    var twice = [i16(0); 2 * lanes]
+    for lane in 0..lanes { twice[lane] = row[lane] }
+    for lane in 0..lanes { twice[lanes + lane] = row[lane] }
+    columns.push(Column { row: twice })
+  }
+
+  Beliefs { columns, turns: List.filled(columns.size, 0) }
+}
+
+// Rounds away from 0, so that weak evidence isn't lost.
+fn scaled(total: Int, up: Int, down: Int) -> i16 {
+  i16(total.sign() * (total.abs() << up).ceil_div(1 << down))
+}
+
+// `messages` has a row for each edge, in order, with what its checks last told its bits.
+simd fn run_round(layers: [Layer], edit beliefs: Beliefs, edit messages: [Row]) {
+  var first = 0
+  for layer in layers {
+    end = first + layer.edges.size
+    update_layer(layer, edit beliefs, edit messages[first..end])
+    first = end
+  }
+}
+
+inline fn update_layer(layer: Layer, edit beliefs: Beliefs, edit messages: [Row]) {
+  require messages.size == layer.edges.size
+
+  // Each bit tells the check what it believes apart from that check's last message. That's kept in
+  // the message's place until the reply is ready.
+  var signs = [i16(0); lanes]
+  var weakest = [u16.max_value(); lanes], next_weakest = [u16.max_value(); lanes]
+  for at, edge in layer.edges {
+    offset = (edge.shift - beliefs.turns[edge.column]) & (lanes - 1)
+    column = beliefs.columns[edge.column]
+    edit message = messages[at]
+    var told = [i16(0); lanes]
+    for lane in 0..lanes {
+      told[lane] = column.row[offset + lane].saturating_sub(message[lane])
+    }
+
+    for lane in 0..lanes {
+      strength = told[lane].abs()
+      signs[lane] ^= told[lane]
+      next_weakest[lane] = min(next_weakest[lane], max(weakest[lane], strength))
+      weakest[lane] = min(weakest[lane], strength)
+    }
+
+    for lane in 0..lanes { message[lane] = told[lane] }
+  }
+
+  var to_weakest = [i16(0); lanes], to_others = [i16(0); lanes]
+  for lane in 0..lanes {
+    to_weakest[lane] = reply_strength(next_weakest[lane])
+    to_others[lane] = reply_strength(weakest[lane])
+  }
+
+  for at, edge in layer.edges {
+    edit message = messages[at]
+    var reply = [i16(0); lanes], belief = [i16(0); lanes]
+    for lane in 0..lanes {
+      told = message[lane]
+      strength = if told.abs() == weakest[lane] { to_weakest[lane] } else { to_others[lane] }
+      reply[lane] = if signs[lane] ^ told < 0 { 0 -% strength } else { strength }
+      belief[lane] = told.saturating_add(reply[lane])
+    }
+
+    for lane in 0..lanes { message[lane] = reply[lane] }
+    edit column = beliefs.columns[edge.column]
+    for lane in 0..lanes { column.row[lane] = belief[lane] }
+    for lane in 0..lanes { column.row[lanes + lane] = belief[lane] }
+    beliefs.turns[edge.column] = u8(edge.shift)
+  }
+}
+
+// The weakest bit overstates how sure a check should be, so a quarter is taken off. That never
+// turns a message into 0.
+inline fn reply_strength(weakest: u16) -> i16 {
+  i16.wrap(min(weakest -% (weakest >> 2), strongest_message))
+}
+
+simd fn read_guess(beliefs: Beliefs, edit guess: Guess) {
+  for at, column in beliefs.columns {
+    turn = beliefs.turns[at]
+    guess.ones[at] = masks.bitmask_x32(lane => column.row[lane] < 0).rotate_left(turn)
+    guess.unknown[at] = masks.bitmask_x32(lane => column.row[lane] == 0).rotate_left(turn)
+  }
+}
+
+simd fn signs_of(graph: Graph, guess: Guess) -> List<i8> {
+  ones = packed.unpack(graph, guess.ones)
+  unknown = packed.unpack(graph, guess.unknown)
+  List.filled_by(ones.size, at => if unknown[at] { i8(0) } else if ones[at] { -1 } else { 1 })
+}

@@ -1,0 +1,59 @@
+import ldpc { Code }
+import random
+import ./helpers {
+  Recipe, clean_scores, expect_honest, noisy_scores, payload_of, random_payload, receive,
+}
+
+test "any one wrong or missing bit is repaired" {
+  code = Code(1, 45, 35)
+  payload = random_payload(code, 1)
+  var scores = clean_scores(code.encode(payload))
+  bit = each(0..80)
+  scores[bit] = each(0, -scores[bit])
+  expect payload_of(receive(code, scores).decode()) == payload
+}
+
+test "confidence repairs damage that signs alone can't" {
+  code = Code(2, 1024, 1024)
+  seed = each(0..4)
+  payload = random_payload(code, seed)
+  scores = noisy_scores(code.encode(payload), 0.76, seed)  // About 1 bit in 11 is wrong.
+  expect payload_of(receive(code, scores).decode()) == payload
+  expect receive(code, scores.map(score => score.sign())).decode() is :stuck(_)
+}
+
+test "it stops at the limit on rounds" {
+  code = Code(3, 512, 512)
+  receiver = receive(code, noisy_scores(code.encode(random_payload(code, 3)), 0.7, 3))
+  :decoded(decoded) = receiver.decode() else panic("it's stuck")
+  expect decoded.rounds > 1
+  expect receiver.decode(decoded.rounds) == :decoded(decoded)
+  expect receiver.decode(decoded.rounds - 1) is :stuck(_)
+}
+
+test "scores that are right or 0 never give a wrong bit" (recipe: Recipe, seed: Int, lost: u8) {
+  code = recipe.code()
+  block = code.encode(random_payload(code, seed))
+  var rng = random.new(seed)
+  scores = clean_scores(block, 1).map(sign => {
+    if rng.below(512) < lost { 0 } else { sign * i8(rng.between(1, 127)) }
+  })
+
+  outcome = receive(code, scores).decode(max_rounds: 10)
+  expect_honest(code, outcome)
+  match outcome {
+    :decoded(decoded) => expect decoded.block == block
+    :stuck(stuck) => for at, sign in stuck.guess { expect sign == 0 or (sign < 0) == block[at] }
+  }
+}
+
+test "weak evidence still counts beside evidence that's piled up" {
+  code = Code(4, 200, 200)
+  payload = random_payload(code, 4)
+  block = code.encode(payload)
+  var scores = clean_scores(block, 1)
+  for at in 5..400 by 7 { scores[at] = 0 }
+  var receiver = receive(code, scores)
+  for _ in 0..10_000 { receiver.add(0, clean_scores(block[..2], 127)) }
+  expect payload_of(receiver.decode()) == payload
+}
