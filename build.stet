@@ -27,20 +27,15 @@ pub fn least_parity_bits(payload_bits: Size) -> Size {
   checks
 }
 
-pub fn build(seed: Int, payload_bits: Size, parity_bits: Size) -> Graph {
+pub fn build(seed: Int, payload_bits: Size, parity_bits: Size, extra_bits: Size) -> Graph {
   require parity_bits >= least_parity_bits(payload_bits)
 
   var rng = random.new(seed)
   var draft = build_core(edit rng, payload_bits, parity_bits)
   core_layers = draft.layers.size
-  extend(edit draft, edit rng, payload_bits, parity_bits)
-  Graph {
-    width: draft.width,
-    payload_bits,
-    check_count: parity_bits,
-    core_layers,
-    layers: draft.layers,
-  }
+  check_count = parity_bits + extra_bits
+  extend(edit draft, edit rng, payload_bits, check_count)
+  Graph { width: draft.width, payload_bits, check_count, core_layers, layers: draft.layers }
 }
 
 // Returns the strongest core that fits.
@@ -119,7 +114,8 @@ fn pair_payload(edit draft: Draft, edit rng: Rng, payload_bits: Size) -> Bool {
   true
 }
 
-// Adds layers until there are `check_count` checks.
+// Adds layers until there are `check_count` checks. A layer mustn't depend on how many follow it,
+// since a code with more extra parity has to begin with the same bits.
 fn extend(edit draft: Draft, edit rng: Rng, payload_bits: Size, check_count: Size) {
   payload_columns = payload_bits.ceil_div(draft.width)
   var deck = Deck { cards: List.filled_by(payload_columns + draft.layers.size, column => column) }

@@ -42,15 +42,20 @@ OutsideBlock is Shown {
 pub type Code { graph: Frozen<Graph> }
 
 // Builds a code. The same seed and sizes always give the same one.
-pub fn Code.new(seed: Int, payload_bits: Size, parity_bits: Size) -> Code fails TooLittleParity {
+//
+// The code is designed to be sent with `parity_bits` of parity at first. `extra_bits` more follow
+// those in the block, to be held back until a receiver asks for them. Asking for more extra bits
+// doesn't change any of the earlier ones.
+pub fn Code.new(seed: Int, payload_bits: Size, parity_bits: Size, extra_bits: Size = 0) -> Code
+    fails TooLittleParity {
   least_parity_bits = build.least_parity_bits(payload_bits)
   if parity_bits < least_parity_bits { fail TooLittleParity { payload_bits, least_parity_bits } }
-  Code { graph: Frozen.of(build.build(seed, payload_bits, parity_bits)) }
+  Code { graph: Frozen.of(build.build(seed, payload_bits, parity_bits, extra_bits)) }
 }
 
 pub fn Code.payload_bits(self) -> Size { @graph.payload_bits }
 
-// There's one check for each bit of parity.
+// There's one check for each bit of parity, including the extra bits.
 pub fn Code.check_count(self) -> Size { @graph.check_count }
 
 // Returns the size of a complete block, which is the payload and then all of the parity.
@@ -73,7 +78,8 @@ pub fn Code.encode(self, payload: [Bool]) -> List<Bool> fails WrongPayloadSize {
 
 pub type Outcome = decoded(Decoded) | stuck(Stuck)
 
-// Every check holds for `block`, which begins with `payload`.
+// Every check holds for `block`, which begins with `payload`. It's complete, even if some of it was
+// never received.
 pub data Decoded { payload: List<Bool>, block: List<Bool>, rounds: Size }
 
 // `guess` has the decoder's last view of each bit of the block: 1 for a 0, -1 for a 1, and 0 if it

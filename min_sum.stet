@@ -30,21 +30,45 @@ pub fn propose(graph: Graph, totals: [Int], max_rounds: Size) -> Proposal {
   require totals.size == graph.block_bits()
 
   var beliefs = initial_beliefs(graph, totals)
-  var messages = List.filled(graph.layers.sum(layer => layer.edges.size), [i16(0); lanes])
   var guess = Guess {
     ones: List.filled(graph.column_count(), 0),
     unknown: List.filled(graph.column_count(), 0),
   }
 
+  read_guess(beliefs, edit guess)
+  heard = heard_lanes(graph, guess)
+  active = List.filled_by(heard.size, at => at).filter(at => heard[at] != 0)
+  var messages = List.filled(active.sum(at => graph.layers[at].edges.size), [i16(0); lanes])
   var rounds = 0
-  loop {
+  while rounds < max_rounds
+      and active.any(at => guess.unmet_lanes(graph.layers[at]) & heard[at] != 0) {
+    run_round(graph.layers, active, edit beliefs, edit messages)
     read_guess(beliefs, edit guess)
-    if rounds == max_rounds or graph.layers.all(layer => guess.unmet_lanes(layer) == 0) { break }
-    run_round(graph.layers, edit beliefs, edit messages)
     rounds += 1
   }
 
+  fill_in_unheard(graph, heard, edit guess)
   Proposal { signs: signs_of(graph, guess), rounds }
+}
+
+// Returns the checks of each layer that have something to say. An extension's check has nothing
+// until its own bit of parity is heard, so parity that's held back costs no time in a round.
+fn heard_lanes(graph: Graph, first_guess: Guess) -> List<u32> {
+  List.filled_by(graph.layers.size, at => {
+    if at < graph.core_layers { return u32.max_value() }
+    ~first_guess.unknown[graph.payload_columns() + at]
+  })
+}
+
+// Works out each bit of an extension that wasn't heard, from the other bits of its check.
+fn fill_in_unheard(graph: Graph, heard: [u32], edit guess: Guess) {
+  for at in graph.core_layers..graph.layers.size {
+    layer = graph.layers[at]
+    column = graph.payload_columns() + at
+    guess.ones[column] ^= packed.odd_lanes(layer, guess.ones) & ~heard[at]
+    guess.unknown[column] &= heard[at]
+    guess.unknown[column] |= packed.touched_lanes(layer, guess.unknown) & ~heard[at]
+  }
 }
 
 // The rule doesn't depend on the scale, so this picks the one that makes best use of 16 bits.
@@ -89,10 +113,11 @@ fn scaled(total: Int, up: Int, down: Int) -> i16 {
   i16(total.sign() * (total.abs() << up).ceil_div(1 << down))
 }
 
-// `messages` has a row for each edge, in order, with what its checks last told its bits.
-simd fn run_round(layers: [Layer], edit beliefs: Beliefs, edit messages: [Row]) {
+// `messages` has a row for each edge of the active layers, with what its checks last told its bits.
+simd fn run_round(layers: [Layer], active: [Int], edit beliefs: Beliefs, edit messages: [Row]) {
   var first = 0
-  for layer in layers {
+  for at in active {
+    layer = layers[at]
     end = first + layer.edges.size
     update_layer(layer, edit beliefs, edit messages[first..end])
     first = end

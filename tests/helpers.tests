@@ -2,7 +2,7 @@ import ldpc { Code, Outcome, Receiver, Score }
 import random
 
 // The sizes are small enough to be quick, and large enough to reach every width.
-pub data Recipe { seed: Int, payload_bits: UpTo600, spare_parity: UpTo300 }
+pub data Recipe { seed: Int, payload_bits: UpTo600, spare_parity: UpTo300, extra_bits: UpTo300 }
 
 pub type UpTo300 = Int where 0 <= it <= 300
 pub type UpTo600 = Int where 0 <= it <= 600
@@ -13,7 +13,7 @@ pub fn least_parity(payload_bits: Size) -> Size {
 }
 
 pub fn Recipe.code(self) -> Code {
-  Code(@seed, @payload_bits, least_parity(@payload_bits) + @spare_parity)
+  Code(@seed, @payload_bits, least_parity(@payload_bits) + @spare_parity, @extra_bits)
 }
 
 pub fn all_checks(code: Code) -> List<List<Int>> {

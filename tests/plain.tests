@@ -26,7 +26,26 @@ fn plain_decode(code: Code, totals: [Int], max_rounds: Size) -> (List<Score>, In
   checks = all_checks(code)
   var beliefs = plain_beliefs(totals), rounds = 0
   var messages = checks.map(bits => List.filled(bits.size, 0))
-  while rounds < max_rounds and not checks.all(bits => holds(bits, beliefs)) {
+  var covers = List.filled(totals.size, 0)
+  for bits in checks {
+    for bit in bits { covers[bit] += 1 }
+  }
+
+  loop {
+    var filled = copy beliefs
+
+    // A bit that wasn't heard, and is in only one check, is whatever that check implies.
+    for bits in checks {
+      if bits.first_where(bit => covers[bit] == 1 and totals[bit] == 0) is some(unheard) {
+        others = bits.filter(bit => bit != unheard).map(bit => beliefs[bit])
+        filled[unheard] = plain_reply(others)
+      }
+    }
+
+    if rounds == max_rounds or checks.all(bits => holds(bits, filled)) {
+      return (filled.map(belief => i8(belief.sign())), rounds)
+    }
+
     for check, bits in checks {
       told = List.filled_by(bits.size, at => {
         (beliefs[bits[at]] - messages[check][at]).clamp(-32768, 32767)
@@ -40,8 +59,6 @@ fn plain_decode(code: Code, totals: [Int], max_rounds: Size) -> (List<Score>, In
 
     rounds += 1
   }
-
-  (beliefs.map(belief => i8(belief.sign())), rounds)
 }
 
 type UpTo8 = Int where 0 <= it <= 8
@@ -51,11 +68,12 @@ test "the vector decoder agrees with a plain one" (
   seed: Int,
   noise: UpTo8,
   repeats: UpTo8,
+  held_back: u8,
   max_rounds: UpTo8,
 ) {
   code = recipe.code()
   scores = noisy_scores(code.encode(random_payload(code, seed)), F64(noise) / 8.0, seed)
-  var receiver = receive(code, scores)
+  var receiver = receive(code, scores[..max(scores.size - held_back, 0)])
   for _ in 0..repeats * repeats { receiver.add(0, scores[..scores.size / 2]) }
 
   (signs, rounds) = plain_decode(code, receiver.totals, max_rounds)

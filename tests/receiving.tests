@@ -18,9 +18,14 @@ test "a wrong or missing bit fails just the checks that cover it" {
   bit = each(0..80)
   var scores = clean_scores(code.encode(random_payload(code, 1)))
   scores[bit] = each(0, -scores[bit])
-  :stuck(stuck) = receive(code, scores).decode(max_rounds: 0) else panic("it decoded")
-  expect stuck.unmet_checks
-    == List.filled_by(35, check => check).filter(check => code.bits_in(check).has(bit))
+  outcome = receive(code, scores).decode(max_rounds: 0)
+  covering = List.filled_by(35, check => check).filter(check => code.bits_in(check).has(bit))
+  if scores[bit] == 0 and covering.size == 1 {
+    // This is parity that could have been held back, so it's filled in without a round.
+    expect payload_of(outcome) == random_payload(code, 1)
+  } else {
+    expect outcome is :stuck(stuck) and stuck.unmet_checks == covering
+  }
 }
 
 test "the outcome is honest for any scores" (recipe: Recipe, seed: Int) {

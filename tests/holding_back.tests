@@ -1,0 +1,67 @@
+import ldpc { Code, Receiver }
+import ./helpers {
+  Recipe, all_checks, clean_scores, expect_honest, noisy_scores, payload_of, random_payload,
+  receive,
+}
+
+test "extra parity rescues a block that's stuck, together with what came first" {
+  code = Code(1, 1024, 256, extra_bits: 1024)
+  seed = each(0..3)
+  payload = random_payload(code, seed)
+  scores = noisy_scores(code.encode(payload), 0.75, seed)
+
+  var receiver = receive(code, scores[..1280])
+  first = receiver.decode()
+  expect first is :stuck(_)
+  expect_honest(code, first)
+
+  var extra_alone = Receiver(code)
+  extra_alone.add(1280, scores[1280..])
+  expect extra_alone.decode() is :stuck(_)
+
+  receiver.add(1280, scores[1280..])
+  expect payload_of(receiver.decode()) == payload
+}
+
+test "an undamaged block decodes without its extra parity, or with any start of it" (
+  recipe: Recipe,
+  sent: u8,
+) {
+  code = recipe.code()
+  block = code.encode(random_payload(code, 2))
+  end = min(block.size - recipe.extra_bits + sent, block.size)
+  :decoded(decoded) = receive(code, clean_scores(block[..end])).decode(0) else panic("it's stuck")
+  expect decoded.block == block
+}
+
+test "part of the first parity can be held back too, and every bit is still protected" {
+  code = Code(3, 512, 512)
+  payload = random_payload(code, 3)
+  var scores = clean_scores(code.encode(payload)[..768])
+  bit = each(0..24) * 32 + 5
+  scores[bit] = -scores[bit]
+  expect payload_of(receive(code, scores).decode()) == payload
+}
+
+test "a payload with no parity at all isn't taken on trust" {
+  code = Code(4, 512, 256, extra_bits: 256)
+  expect receive(code, clean_scores(random_payload(code, 4))).decode() is :stuck(_)
+}
+
+test "a second copy adds to the first" {
+  code = Code(5, 512, 512)
+  payload = random_payload(code, 5)
+  (first, second) =
+    (noisy_scores(code.encode(payload), 1.0, 1), noisy_scores(code.encode(payload), 1.0, 2))
+  expect receive(code, first).decode() is :stuck(_) and receive(code, second).decode() is :stuck(_)
+
+  var receiver = receive(code, first)
+  receiver.add(0, second)
+  expect payload_of(receiver.decode()) == payload
+}
+
+test "more extra parity doesn't change the earlier checks" (recipe: Recipe, more: u8) {
+  longer = Recipe { ..recipe, extra_bits: max(recipe.extra_bits, more) }.code()
+  shorter = Recipe { ..recipe, extra_bits: min(recipe.extra_bits, more) }.code()
+  expect all_checks(longer)[..shorter.check_count()] == all_checks(shorter)
+}
