@@ -29,7 +29,8 @@ pub data Proposal { signs: List<i8>, rounds: Size }
 pub fn propose(graph: Graph, totals: [Int], max_rounds: Size) -> Proposal {
   require totals.size == graph.block_bits()
 
-  var beliefs = initial_beliefs(graph, totals)
+  scale = Scale.of(totals)
+  var beliefs = initial_beliefs(graph, totals, scale)
   var guess = Guess {
     ones: List.filled(graph.column_count(), 0),
     unknown: List.filled(graph.column_count(), 0),
@@ -42,7 +43,7 @@ pub fn propose(graph: Graph, totals: [Int], max_rounds: Size) -> Proposal {
   var rounds = 0
   while rounds < max_rounds
       and active.any(at => guess.unmet_lanes(graph.layers[at]) & heard[at] != 0) {
-    run_round(graph.layers, active, edit beliefs, edit messages)
+    run_round(graph.layers, active, scale.discount, edit beliefs, edit messages)
     read_guess(beliefs, edit guess)
     rounds += 1
   }
@@ -71,28 +72,47 @@ fn fill_in_unheard(graph: Graph, heard: [u32], edit guess: Guess) {
   }
 }
 
-// The rule doesn't depend on the scale, so this picks the one that makes best use of 16 bits.
-simd fn initial_beliefs(graph: Graph, totals: [Int]) -> Beliefs {
-  var magnitudes = 0
-  for total in totals { magnitudes |= total.abs() }
+// Totals are shifted `up` or `down`, to make the best use of 16 bits. `discount` is the most that's
+// taken off a message. It's a share of the mean evidence, so the caller's own scale doesn't matter.
+data Scale { up: Int, down: Int, discount: u16 }
+
+simd fn Scale.of(totals: [Int]) -> Scale {
+  var magnitudes = 0, sum = 0, heard = 0
+  for total in totals {
+    magnitudes |= total.abs()
+    sum += total.abs()
+    heard += Int(total != 0)
+  }
+
   up = max(evidence_width - magnitudes.bit_width(), 0)
   down = max(magnitudes.bit_width() - evidence_width, 0)
+  mean = ((sum << up) >> down) / max(heard, 1)
+  Scale { up, down, discount: u16(mean * 5 / 32) }
+}
 
+// Rounds away from 0, so that weak evidence isn't lost.
+fn Scale.apply(self, total: Int) -> i16 {
+  i16(total.sign() * (total.abs() << @up).ceil_div(1 << @down))
+}
+
+simd fn initial_beliefs(graph: Graph, totals: [Int], scale: Scale) -> Beliefs {
   var columns = List<Column>()
   columns.reserve(graph.column_count())
   padding = graph.padding()
   for column in 0..graph.column_count() {
     start = column * graph.width - padding
     var row = [i16(0); lanes]
-    if graph.width == lanes and down == 0 and 0 <= start <= totals.size - lanes {
+    if graph.width == lanes and scale.down == 0 and 0 <= start <= totals.size - lanes {
       // These totals fit in `evidence_width` bits, so nothing wraps.
-      for lane in 0..lanes { row[lane] = i16.wrap(totals[start + lane]) <<% (up & 15) }
+      for lane in 0..lanes {
+        row[lane] = i16.wrap(totals[start + lane]) <<% (scale.up & 15)
+      }
     } else {
       for lane in 0..graph.width {
         row[lane] = if start + lane < 0 {
           i16.max_value()  // Padding is certain to be 0.
         } else {
-          scaled(totals.get(start + lane) else 0, up, down)
+          scale.apply(totals.get(start + lane) else 0)
         }
       }
 
@@ -108,23 +128,24 @@ simd fn initial_beliefs(graph: Graph, totals: [Int]) -> Beliefs {
   Beliefs { columns, turns: List.filled(columns.size, 0) }
 }
 
-// Rounds away from 0, so that weak evidence isn't lost.
-fn scaled(total: Int, up: Int, down: Int) -> i16 {
-  i16(total.sign() * (total.abs() << up).ceil_div(1 << down))
-}
-
 // `messages` has a row for each edge of the active layers, with what its checks last told its bits.
-simd fn run_round(layers: [Layer], active: [Int], edit beliefs: Beliefs, edit messages: [Row]) {
+simd fn run_round(
+  layers: [Layer],
+  active: [Int],
+  discount: u16,
+  edit beliefs: Beliefs,
+  edit messages: [Row],
+) {
   var first = 0
   for at in active {
     layer = layers[at]
     end = first + layer.edges.size
-    update_layer(layer, edit beliefs, edit messages[first..end])
+    update_layer(layer, discount, edit beliefs, edit messages[first..end])
     first = end
   }
 }
 
-inline fn update_layer(layer: Layer, edit beliefs: Beliefs, edit messages: [Row]) {
+inline fn update_layer(layer: Layer, discount: u16, edit beliefs: Beliefs, edit messages: [Row]) {
   require messages.size == layer.edges.size
 
   // Each bit tells the check what it believes apart from that check's last message. That's kept in
@@ -152,8 +173,8 @@ inline fn update_layer(layer: Layer, edit beliefs: Beliefs, edit messages: [Row]
 
   var to_weakest = [i16(0); lanes], to_others = [i16(0); lanes]
   for lane in 0..lanes {
-    to_weakest[lane] = reply_strength(next_weakest[lane])
-    to_others[lane] = reply_strength(weakest[lane])
+    to_weakest[lane] = reply_strength(next_weakest[lane], discount)
+    to_others[lane] = reply_strength(weakest[lane], discount)
   }
 
   for at, edge in layer.edges {
@@ -174,10 +195,11 @@ inline fn update_layer(layer: Layer, edit beliefs: Beliefs, edit messages: [Row]
   }
 }
 
-// The weakest bit overstates how sure a check should be, so a quarter is taken off. That never
-// turns a message into 0.
-inline fn reply_strength(weakest: u16) -> i16 {
-  i16.wrap(min(weakest -% (weakest >> 2), strongest_message))
+// The weakest bit overstates how sure a check should be, so a quarter is taken off, which never
+// turns a message into 0. Without the limit on that, a strong message would fade as it passed along
+// the chain of parity, and a few wrong bits there could hold out for ever.
+inline fn reply_strength(weakest: u16, discount: u16) -> i16 {
+  i16.wrap(min(weakest -% min(weakest >> 2, discount), strongest_message))
 }
 
 simd fn read_guess(beliefs: Beliefs, edit guess: Guess) {

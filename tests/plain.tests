@@ -3,17 +3,19 @@
 import ldpc { Code, Score }
 import ./helpers { Recipe, all_checks, clean_scores, noisy_scores, random_payload, receive }
 
-fn plain_beliefs(totals: [Int]) -> List<Int> {
+// Returns the scaled totals, and the most that's taken off a message.
+fn plain_start(totals: [Int]) -> (List<Int>, Int) {
   strongest = totals.map(total => total.abs()).max() else 0
   var times = 1, over = 1
   while 0 < strongest * times < 512 { times *= 2 }
   while strongest / over >= 1024 { over *= 2 }
-  totals.map(total => total.sign() * (total.abs() * times).ceil_div(over))
+  mean = totals.sum(total => total.abs()) * times / over / max(totals.count(total => total != 0), 1)
+  (totals.map(total => total.sign() * (total.abs() * times).ceil_div(over)), mean * 5 / 32)
 }
 
-fn plain_reply(others: [Int]) -> Int {
+fn plain_reply(others: [Int], discount: Int) -> Int {
   weakest = others.map(belief => belief.abs()).min() else 32767
-  strength = min(weakest - weakest / 4, 2047)
+  strength = min(weakest - min(weakest / 4, discount), 2047)
   if others.count(belief => belief < 0) % 2 == 1 { -strength } else { strength }
 }
 
@@ -24,7 +26,8 @@ fn holds(bits: [Int], beliefs: [Int]) -> Bool {
 // Returns the signs of the beliefs, and the rounds that they took.
 fn plain_decode(code: Code, totals: [Int], max_rounds: Size) -> (List<Score>, Int) {
   checks = all_checks(code)
-  var beliefs = plain_beliefs(totals), rounds = 0
+  (start, discount) = plain_start(totals)
+  var beliefs = start, rounds = 0
   var messages = checks.map(bits => List.filled(bits.size, 0))
   var covers = List.filled(totals.size, 0)
   for bits in checks {
@@ -38,7 +41,7 @@ fn plain_decode(code: Code, totals: [Int], max_rounds: Size) -> (List<Score>, In
     for bits in checks {
       if bits.first_where(bit => covers[bit] == 1 and totals[bit] == 0) is some(unheard) {
         others = bits.filter(bit => bit != unheard).map(bit => beliefs[bit])
-        filled[unheard] = plain_reply(others)
+        filled[unheard] = plain_reply(others, discount)
       }
     }
 
@@ -52,7 +55,7 @@ fn plain_decode(code: Code, totals: [Int], max_rounds: Size) -> (List<Score>, In
       })
 
       for at, bit in bits {
-        messages[check][at] = plain_reply(told[..at] + told[at + 1..])
+        messages[check][at] = plain_reply(told[..at] + told[at + 1..], discount)
         beliefs[bit] = (told[at] + messages[check][at]).clamp(-32768, 32767)
       }
     }

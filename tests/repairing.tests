@@ -57,3 +57,17 @@ test "weak evidence still counts beside evidence that's piled up" {
   for _ in 0..10_000 { receiver.add(0, clean_scores(block[..2], 127)) }
   expect payload_of(receiver.decode()) == payload
 }
+
+test "a run of parity that's confidently wrong is overruled" {
+  code = Code(5, 512, 512)
+  payload = random_payload(code, 5)
+  var scores = clean_scores(code.encode(payload), 10)
+
+  // These checks are neighbors in the chain. Each has two wrong bits, and so sees nothing amiss.
+  wrong = Set.of([2, 3, 4, 5, 6].flat_map(layer => code.bits_in(layer * 32)))
+  for bit in wrong {
+    if bit >= 512 { scores[bit] *= -2 }
+  }
+
+  expect payload_of(receive(code, scores).decode()) == payload
+}
