@@ -8,11 +8,11 @@ import ./guess { Guess }
 import ./packed
 
 // The evidence is scaled until its strongest bit is this many bits wide.
-const evidence_width = 10
+const evidence_width = 9
 
-// One check can overrule the strongest evidence. Yet a message is so far below what a belief can
-// hold that a belief which has saturated still looks certain when one is taken back out of it.
-const strongest_message: u16 = 2047
+// A message has to overrule a whole run of wrong bits along the chain of parity, so it can be eight
+// times the strongest evidence. A belief can hold eight of those before it saturates.
+const strongest_message: u16 = 4095
 
 type Row = [i16; lanes]
 

@@ -7,15 +7,15 @@ import ./helpers { Recipe, all_checks, clean_scores, noisy_scores, random_payloa
 fn plain_start(totals: [Int]) -> (List<Int>, Int) {
   strongest = totals.map(total => total.abs()).max() else 0
   var times = 1, over = 1
-  while 0 < strongest * times < 512 { times *= 2 }
-  while strongest / over >= 1024 { over *= 2 }
+  while 0 < strongest * times < 256 { times *= 2 }
+  while strongest / over >= 512 { over *= 2 }
   mean = totals.sum(total => total.abs()) * times / over / max(totals.count(total => total != 0), 1)
   (totals.map(total => total.sign() * (total.abs() * times).ceil_div(over)), mean * 5 / 32)
 }
 
 fn plain_reply(others: [Int], discount: Int) -> Int {
   weakest = others.map(belief => belief.abs()).min() else 32767
-  strength = min(weakest - min(weakest / 4, discount), 2047)
+  strength = min(weakest - min(weakest / 4, discount), 4095)
   if others.count(belief => belief < 0) % 2 == 1 { -strength } else { strength }
 }
 

@@ -65,8 +65,9 @@ test "a run of parity that's confidently wrong is overruled" {
 
   // These checks are neighbors in the chain. Each has two wrong bits, and so sees nothing amiss.
   wrong = Set.of([2, 3, 4, 5, 6].flat_map(layer => code.bits_in(layer * 32)))
+  wrong_score = each(5, 10, 20)
   for bit in wrong {
-    if bit >= 512 { scores[bit] *= -2 }
+    if bit >= 512 { scores[bit] = -scores[bit].sign() * i8(wrong_score) }
   }
 
   expect payload_of(receive(code, scores).decode()) == payload
