@@ -6,8 +6,10 @@
 // core extends it a layer at a time, as in 5G's codes.
 
 import random { Rng }
+import ./deck { Deck }
 import ./draft { Draft }
 import ./graph { Graph, Width, lanes }
+import ./spacing
 
 // With fewer layers the hub would join two neighbors, which already share a bit of the chain.
 const least_core_layers = 5
@@ -16,6 +18,20 @@ const least_core_layers = 5
 const wanted_core_layers = 8
 
 const widths: List<Width> = [32, 16, 8, 4, 2, 1]
+
+// How many layers a payload column is in. The heavy columns are decided early, and then help the
+// light ones, which repairs more than treating them all alike.
+data Degrees { light: Int, heavy: Int }
+
+// Each of these fits in less parity than the one before.
+const degree_choices: List<Degrees> = [
+  Degrees { light: 3, heavy: 8 },
+  Degrees { light: 4, heavy: 4 },
+  Degrees { light: 3, heavy: 3 },
+]
+
+// Returns how many of the payload's columns are light. They come first.
+fn light_count(payload_columns: Size) -> Size { payload_columns * 72 / 100 }
 
 // Returns how many pairs of checks the chain and the hub leave free, in a core of single checks.
 fn free_pairs(checks: Size) -> Int { checks * (checks - 1) / 2 - (checks - 1) - 3 }
@@ -41,9 +57,9 @@ pub fn build(seed: Int, payload_bits: Size, parity_bits: Size, extra_bits: Size)
 // Returns the strongest core that fits.
 fn build_core(edit rng: Rng, payload_bits: Size, core_bits: Size) -> Draft {
   usable = widths.filter(width => width == 1 or core_bits / width >= wanted_core_layers)
-  for degree in [4, 3] {
+  for degrees in degree_choices {
     var draft = chain(usable[0], payload_bits, core_bits)
-    if deal_payload(edit draft, edit rng, payload_bits, degree) { return draft }
+    if deal_payload(edit draft, edit rng, payload_bits, degrees) { return draft }
   }
 
   for width in usable {
@@ -85,13 +101,22 @@ fn chain(width: Width, payload_bits: Size, core_bits: Size) -> Draft {
   draft
 }
 
-// Puts each payload column in `degree` random layers. Returns false if they don't all fit.
-fn deal_payload(edit draft: Draft, edit rng: Rng, payload_bits: Size, degree: Int) -> Bool {
-  var deck = Deck { cards: List.filled_by(draft.layers.size, layer => layer) }
-  for column in 0..payload_bits.ceil_div(draft.width) {
+// Puts each payload column in random layers. Returns false if they don't all fit.
+fn deal_payload(edit draft: Draft, edit rng: Rng, payload_bits: Size, degrees: Degrees) -> Bool {
+  columns = payload_bits.ceil_div(draft.width)
+  light_columns = light_count(columns)
+  var deck = Deck(0, draft.layers.size)
+
+  // The heavy columns are the hardest to fit, so they go first.
+  for column in reverse 0..columns {
+    degree = if column < light_columns { degrees.light } else { degrees.heavy }
     for _ in 0..degree {
-      shift = rng.below(lanes)
-      if not deck.deal(edit rng, layer => draft.connect(layer, column, shift)) { return false }
+      start = rng.below(lanes)
+      is_added = deck.deal(edit rng, layer => {
+        draft.connect(layer, column, spacing.best_shift(draft, layer, column, columns, start))
+      })
+
+      if not is_added { return false }
     }
   }
 
@@ -118,7 +143,7 @@ fn pair_payload(edit draft: Draft, edit rng: Rng, payload_bits: Size) -> Bool {
 // since a code with more extra parity has to begin with the same bits.
 fn extend(edit draft: Draft, edit rng: Rng, payload_bits: Size, check_count: Size) {
   payload_columns = payload_bits.ceil_div(draft.width)
-  var deck = Deck { cards: List.filled_by(payload_columns + draft.layers.size, column => column) }
+  var deck = Deck(0, payload_columns + draft.layers.size)
   for layer in draft.layers.size..check_count.ceil_div(draft.width) {
     parity = payload_columns + layer
     draft.add_columns(1)
@@ -130,28 +155,4 @@ fn extend(edit draft: Draft, edit rng: Rng, payload_bits: Size, check_count: Siz
 
     if not draft.connect(layer, parity, 0) { panic("a new column can join any layer") }
   }
-}
-
-// Deals numbers in a random order, and each about as often as the others.
-type Deck { cards: List<Size>, pile: List<Size> = [] }
-
-// Offers cards until one is accepted, and returns false if none is. A card that's refused stays on
-// the pile for next time.
-fn Deck.deal(edit self, edit rng: Rng, accept: fn(Size) -> Bool) -> Bool {
-  for at in reverse 0..@pile.size {
-    if accept(@pile[at]) {
-      _ = @pile.remove(at)
-      return true
-    }
-  }
-
-  rng.shuffle(edit @cards)
-  for at, card in @cards {
-    if accept(card) {
-      @pile = @cards[at + 1..] + @cards[..at] + @pile
-      return true
-    }
-  }
-
-  false
 }

@@ -3,12 +3,12 @@
 import ./graph { Edge, Lane, Layer, Width }
 
 // An edge, as its column sees it.
-data Link { layer: Size, shift: Lane }
+pub data Link { layer: Size, shift: Lane }
 
 pub type Draft {
   pub readonly width: Width,
   pub readonly layers: List<Layer> = [],
-  columns: List<List<Link>> = [],
+  pub readonly columns: List<List<Link>> = [],
 }
 
 pub fn Draft.new(width: Width) -> Draft { Draft { width } }

@@ -1,3 +1,4 @@
+import bitset { BitSet }
 import ldpc { Code, TooLittleParity }
 import ./helpers { Recipe, all_checks, least_parity }
 
@@ -55,4 +56,24 @@ test "too little parity is refused, with the least that would do" {
 test "the seed decides the code" {
   expect all_checks(Code(6, 100, 100)) == all_checks(Code(6, 100, 100))
   expect all_checks(Code(6, 100, 100)) != all_checks(Code(7, 100, 100))
+}
+
+// The code is linear, so these are the fewest flips that turn one valid block into another by
+// changing one or two bits of its payload. A receiver can't notice damage of that shape.
+test "no seed makes a code in which a few flips go unnoticed" {
+  code = Code(each(0..60), 256, 256)
+  singles = List.filled_by(256, one => {
+    block = code.encode(List.filled_by(256, at => at == one))
+    BitSet.of(List.filled_by(512, at => Size(at)).filter(at => block[at]))
+  })
+
+  // The lanes of a column are all alike, so the first bit need only be one from each column.
+  for first in 0..256 by 32 {
+    expect singles[first].count() >= 12
+    for second in first + 1..256 {
+      var both = copy singles[first]
+      both.toggle_all(singles[second])
+      expect both.count() >= 12
+    }
+  }
 }

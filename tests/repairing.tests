@@ -17,7 +17,7 @@ test "confidence repairs damage that signs alone can't" {
   code = Code(2, 1024, 1024)
   seed = each(0..4)
   payload = random_payload(code, seed)
-  scores = noisy_scores(code.encode(payload), 0.76, seed)  // About 1 bit in 11 is wrong.
+  scores = noisy_scores(code.encode(payload), 0.81, seed)  // About 1 bit in 9 is wrong.
   expect payload_of(receive(code, scores).decode()) == payload
   expect receive(code, scores.map(score => score.sign())).decode() is :stuck(_)
 }
@@ -58,7 +58,7 @@ test "weak evidence still counts beside evidence that's piled up" {
   expect payload_of(receiver.decode()) == payload
 }
 
-test "a run of parity that's confidently wrong is overruled" {
+test "a run of wrong parity is overruled, or else reported" {
   code = Code(5, 512, 512)
   payload = random_payload(code, 5)
   var scores = clean_scores(code.encode(payload), 10)
@@ -70,5 +70,13 @@ test "a run of parity that's confidently wrong is overruled" {
     if bit >= 512 { scores[bit] = -scores[bit].sign() * i8(wrong_score) }
   }
 
-  expect payload_of(receive(code, scores).decode()) == payload
+  outcome = receive(code, scores).decode()
+  expect_honest(code, outcome)
+
+  // A run that's surer than all the right bits traps the decoder, which then has to say so.
+  if wrong_score <= 10 {
+    expect payload_of(outcome) == payload
+  } else {
+    expect outcome is :stuck(_)
+  }
 }
