@@ -6,8 +6,9 @@
 // core extends it a layer at a time, as in 5G's codes.
 
 import random { Rng }
-import ./deck { Deck }
+import ./deck { Deck, numbers }
 import ./draft { Draft }
+import ./extension
 import ./graph { Graph, Width, lanes }
 import ./spacing
 
@@ -43,14 +44,18 @@ pub fn least_parity_bits(payload_bits: Size) -> Size {
   checks
 }
 
+// Beyond this, an extension repairs more than a longer chain does.
+fn most_core_bits(payload_bits: Size) -> Size { max(payload_bits, 32) }
+
 pub fn build(seed: Int, payload_bits: Size, parity_bits: Size, extra_bits: Size) -> Graph {
   require parity_bits >= least_parity_bits(payload_bits)
 
   var rng = random.new(seed)
-  var draft = build_core(edit rng, payload_bits, parity_bits)
+  var draft = build_core(edit rng, payload_bits, min(parity_bits, most_core_bits(payload_bits)))
   core_layers = draft.layers.size
   check_count = parity_bits + extra_bits
-  extend(edit draft, edit rng, payload_bits, check_count)
+  columns = payload_bits.ceil_div(draft.width)
+  extension.extend(edit draft, edit rng, light_count(columns), columns, check_count)
   Graph { width: draft.width, payload_bits, check_count, core_layers, layers: draft.layers }
 }
 
@@ -105,7 +110,7 @@ fn chain(width: Width, payload_bits: Size, core_bits: Size) -> Draft {
 fn deal_payload(edit draft: Draft, edit rng: Rng, payload_bits: Size, degrees: Degrees) -> Bool {
   columns = payload_bits.ceil_div(draft.width)
   light_columns = light_count(columns)
-  var deck = Deck(0, draft.layers.size)
+  var deck = Deck(numbers(0, draft.layers.size))
 
   // The heavy columns are the hardest to fit, so they go first.
   for column in reverse 0..columns {
@@ -137,22 +142,4 @@ fn pair_payload(edit draft: Draft, edit rng: Rng, payload_bits: Size) -> Bool {
   }
 
   true
-}
-
-// Adds layers until there are `check_count` checks. A layer mustn't depend on how many follow it,
-// since a code with more extra parity has to begin with the same bits.
-fn extend(edit draft: Draft, edit rng: Rng, payload_bits: Size, check_count: Size) {
-  payload_columns = payload_bits.ceil_div(draft.width)
-  var deck = Deck(0, payload_columns + draft.layers.size)
-  for layer in draft.layers.size..check_count.ceil_div(draft.width) {
-    parity = payload_columns + layer
-    draft.add_columns(1)
-    draft.add_layer(parity)
-    for _ in 0..4 {
-      shift = rng.below(lanes)
-      if not deck.deal(edit rng, column => draft.connect(layer, column, shift)) { break }
-    }
-
-    if not draft.connect(layer, parity, 0) { panic("a new column can join any layer") }
-  }
 }

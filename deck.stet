@@ -3,11 +3,13 @@ import random { Rng }
 // Deals numbers in a random order, and each about as often as the others.
 pub type Deck { cards: List<Size>, pile: List<Size> = [] }
 
-// Returns a deck of the numbers in `from..to`.
-pub fn Deck.new(from: Size, to: Size) -> Deck {
+pub fn Deck.new(take cards: List<Size>) -> Deck { Deck { cards } }
+
+// Returns the numbers in `from..to`.
+pub fn numbers(from: Size, to: Size) -> List<Size> {
   require from <= to
 
-  Deck { cards: List.filled_by(to - from, at => from + at) }
+  List.filled_by(to - from, at => from + at)
 }
 
 // Offers cards until one is accepted, and returns false if none is. A card that's refused stays on

@@ -32,8 +32,11 @@ fn Draft.free_shift(self, layer: Size, column: Size, wanted: Lane) -> Lane? {
   var is_taken = [false; 32]
   for edge in @layers[layer].edges {
     if edge.column == column { return none }
-    for far in @columns[edge.column] {
-      for near in @columns[column] {
+
+    // `near` has to be the outer loop. A new column has no links, but the one it joins can have
+    // millions.
+    for near in @columns[column] {
+      for far in @columns[edge.column] {
         if near.layer == far.layer {
           is_taken[(edge.shift - far.shift + near.shift) & (@width - 1)] = true
         }

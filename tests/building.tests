@@ -77,3 +77,7 @@ test "no seed makes a code in which a few flips go unnoticed" {
     }
   }
 }
+
+test "a small payload can have any amount of extra parity" {
+  expect_well_formed(Code(8, each(0, 1, 12), 8, extra_bits: 1500))
+}

@@ -65,3 +65,11 @@ test "more extra parity doesn't change the earlier checks" (recipe: Recipe, more
   shorter = Recipe { ..recipe, extra_bits: min(recipe.extra_bits, more) }.code()
   expect all_checks(longer)[..shorter.check_count()] == all_checks(shorter)
 }
+
+test "extra parity repairs about as much as parity that's sent at first" {
+  code = Code(6, 1024, 256, extra_bits: 768)
+  seed = each(0..8)
+  payload = random_payload(code, seed)
+  scores = noisy_scores(code.encode(payload), 0.81, seed)
+  expect payload_of(receive(code, scores).decode()) == payload
+}

@@ -1,0 +1,53 @@
+// Extends a core with more checks. Each has one new bit of parity, which is the sum of a few of the
+// core's bits, so any number of them can be left unsent without weakening the rest.
+
+import random { Rng }
+import ./deck { Deck, numbers }
+import ./draft { Draft }
+import ./graph { lanes }
+
+// Past this much parity for each bit of payload, new checks gain little over repeating the core,
+// and free edges grow slow to find.
+const most_checks_per_payload_bit = 8
+
+// A check has at most this many heavy bits, and this many others.
+const most_of_a_kind = 8
+
+// Adds layers until there are `check_count` checks. The payload's columns from `first_heavy` on are
+// the heavy ones. A layer mustn't depend on how many follow it, since a code with more extra parity
+// has to begin with the same bits.
+pub fn extend(
+  edit draft: Draft,
+  edit rng: Rng,
+  first_heavy: Size,
+  payload_columns: Size,
+  check_count: Size,
+) {
+  core_columns = draft.columns.size
+  var heavy = Deck(numbers(first_heavy, payload_columns))
+  var others = Deck(numbers(0, first_heavy) + numbers(payload_columns, core_columns))
+  var all = Deck(numbers(0, core_columns))
+  for layer in draft.layers.size..check_count.ceil_div(draft.width) {
+    parity = payload_columns + layer
+    draft.add_columns(1)
+    draft.add_layer(parity)
+    if layer < most_checks_per_payload_bit * payload_columns {
+      // The more parity a receiver needs, the noisier its bits are, and the fewer of them a useful
+      // check can cover. These numbers are in tenths of a bit, and were found by experiment.
+      deal_edges(edit draft, edit rng, edit heavy, layer, 15 + 10 * payload_columns / layer)
+      deal_edges(edit draft, edit rng, edit others, layer, 8 + 7 * payload_columns / layer)
+    } else {
+      deal_edges(edit draft, edit rng, edit all, layer, 10)
+    }
+
+    if not draft.connect(layer, parity, 0) { panic("a new column can join any layer") }
+  }
+}
+
+// Joins a layer to `tenths / 10` columns, rounded at random, or to as many as it can.
+fn deal_edges(edit draft: Draft, edit rng: Rng, edit deck: Deck, layer: Size, tenths: Int) {
+  for _ in 0..min((tenths + rng.below(10)) / 10, most_of_a_kind) {
+    shift = rng.below(lanes)
+    if not deck.deal(edit rng, column => draft.connect(layer, column, shift)) { return }
+  }
+}
