@@ -107,13 +107,17 @@ pub fn Receiver.add(edit self, start: Int, scores: [Score]) fails OutsideBlock {
 // Decodes the block from the evidence so far, which it leaves as it is. It stops as soon as every
 // check holds, and takes no rounds at all for a block that's complete and undamaged.
 pub fn Receiver.decode(self, max_rounds: Size = 50) -> Outcome {
-  as_heard = @totals.map(total => i8(total.sign()))
+  as_heard = signs_of(@totals)
   if guess.meets_every_check(@code.graph.value, as_heard) { return decoded(@code, as_heard, 0) }
 
   proposal = min_sum.propose(@code.graph.value, @totals, max_rounds)
   unmet_checks = guess.unmet_checks(@code.graph.value, proposal.signs)
   if unmet_checks.is_empty() { return decoded(@code, proposal.signs, proposal.rounds) }
   :stuck(Stuck { unmet_checks, guess: proposal.signs })
+}
+
+simd fn signs_of(totals: [Int]) -> List<Score> {
+  totals.map(total => if total < 0 { i8(-1) } else if total > 0 { 1 } else { 0 })
 }
 
 fn decoded(code: Code, signs: [Score], rounds: Size) -> Outcome {

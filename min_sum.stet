@@ -14,6 +14,9 @@ const evidence_width = 9
 // times the strongest evidence. A belief can hold eight of those before it saturates.
 const strongest_message: u16 = 4095
 
+// About this many layers' columns fit in a processor's own cache.
+const layers_in_cache = 512
+
 type Row = [i16; lanes]
 
 // The belief in each bit of a column, turned so that `row` starts at lane `turn`. The row is stored
@@ -102,7 +105,7 @@ simd fn initial_beliefs(graph: Graph, totals: [Int], scale: Scale) -> Beliefs {
   for column in 0..graph.column_count() {
     start = column * graph.width - padding
     var row = [i16(0); lanes]
-    if graph.width == lanes and scale.down == 0 and 0 <= start <= totals.size - lanes {
+    if scale.down == 0 and 0 <= start <= totals.size - lanes {
       // These totals fit in `evidence_width` bits, so nothing wraps.
       for lane in 0..lanes {
         row[lane] = i16.wrap(totals[start + lane]) <<% (scale.up & 15)
@@ -115,10 +118,9 @@ simd fn initial_beliefs(graph: Graph, totals: [Int], scale: Scale) -> Beliefs {
           scale.apply(totals.get(start + lane) else 0)
         }
       }
-
-      for lane in graph.width..lanes { row[lane] = row[lane - graph.width] }
     }
 
+    for lane in graph.width..lanes { row[lane] = row[lane - graph.width] }
     var twice = [i16(0); 2 * lanes]
     for lane in 0..lanes { twice[lane] = row[lane] }
     for lane in 0..lanes { twice[lanes + lane] = row[lane] }
@@ -138,6 +140,11 @@ simd fn run_round(
 ) {
   var first = 0
   for at in active {
+    // A long block doesn't fit in the cache, and its columns are read in a random order.
+    if layers.size > layers_in_cache and layers.get(at + 2) is some(later) {
+      for edge in later.edges { beliefs.columns.prefetch(edge.column) }
+    }
+
     layer = layers[at]
     end = first + layer.edges.size
     update_layer(layer, discount, edit beliefs, edit messages[first..end])

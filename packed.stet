@@ -2,7 +2,7 @@
 // operation then covers all the checks of a layer.
 
 import masks
-import ./graph { Graph, Layer, lanes }
+import ./graph { Graph, Layer, Width, lanes }
 
 // Returns a word for each column, whose bits say which values pass the test. The values may be
 // just the start of a block. Padding and anything past their end is 0.
@@ -11,14 +11,30 @@ pub simd fn pack<T>(graph: Graph, values: [T], test: fn(T) -> Bool) -> List<u32>
   padding = graph.padding()
   for column, edit word in words {
     start = column * graph.width - padding
-    word = if graph.width == lanes and 0 <= start <= values.size - lanes {
+    if start >= values.size { continue }
+
+    passing = if 0 <= start <= values.size - lanes {
       masks.bitmask_x32(lane => test(values[start + lane]))
     } else {
-      masks.bitmask_x32(lane => values.get(start + lane % graph.width) is some(v) and test(v))
+      masks.bitmask_x32(lane => values.get(start + lane) is some(value) and test(value))
     }
+
+    word = repeated(passing, graph.width)
   }
 
   words
+}
+
+// Fills a word with copies of its first `width` bits.
+inline fn repeated(word: u32, width: Width) -> u32 {
+  match width {
+    1 => (word & 0x1) * 0xffff_ffff
+    2 => (word & 0x3) * 0x5555_5555
+    4 => (word & 0xf) * 0x1111_1111
+    8 => (word & 0xff) * 0x0101_0101
+    16 => (word & 0xffff) * 0x0001_0001
+    else => word
+  }
 }
 
 // Returns the block that the words hold.
@@ -27,7 +43,8 @@ pub simd fn unpack(graph: Graph, words: [u32]) -> List<Bool> {
   padding = graph.padding()
   for column, word in words {
     start = column * graph.width - padding
-    if graph.width == lanes and 0 <= start <= bits.size - lanes {
+    if 0 <= start <= bits.size - lanes {
+      // A narrow column writes too much, but the columns after it write over that.
       for lane in 0..lanes { bits[start + lane] = (word >> lane) & 1 == 1 }
     } else {
       for at in max(start, 0)..min(start + graph.width, bits.size) {
