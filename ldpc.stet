@@ -124,3 +124,22 @@ fn decoded(code: Code, signs: [Score], rounds: Size) -> Outcome {
   block = signs.map(sign => sign < 0)
   :decoded(Decoded { payload: copy block[..code.payload_bits()], block, rounds })
 }
+
+// Returns the bits of some bytes, with each byte's highest bit first.
+pub fn bits_of(bytes: [u8]) -> List<Bool> {
+  List.filled_by(8 * bytes.size, at => (bytes[at / 8] >> (7 - at % 8)) & 1 == 1)
+}
+
+// Undoes `bits_of`. If the bits don't fill the last byte, the rest of it is 0.
+pub fn bytes_of(bits: [Bool]) -> List<u8> {
+  var bytes = List.filled(bits.size.ceil_div(8), u8(0))
+  for at, bit in bits { bytes[at / 8] |= u8(Int(bit)) << (7 - at % 8) }
+  bytes
+}
+
+pub type Confidence = Score where it >= 0
+
+// Returns scores for bits that are all as sure as each other.
+pub fn scores_of(bits: [Bool], confidence: Confidence) -> List<Score> {
+  bits.map(bit => if bit { -confidence } else { confidence })
+}
