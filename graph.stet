@@ -29,7 +29,7 @@ pub data Graph {
   check_count: Size,
   core_layers: Size,
   layers: List<Layer>,
-}
+} where check_count <= layers.size * width
 
 pub fn Graph.block_bits(self) -> Int { @payload_bits + @check_count }
 pub fn Graph.payload_columns(self) -> Int { @payload_bits.ceil_div(@width) }
@@ -39,15 +39,68 @@ pub fn Graph.padding(self) -> Int { @payload_columns() * @width - @payload_bits 
 // Returns where a column's lane is in the block. That's outside the block for padding, and for
 // what's cut from the last column.
 pub fn Graph.position(self, column: Size, lane: Lane) -> Int {
+  claim result == @place(column, lane)
+
   column * @width - @padding() + lane % @width
 }
 
 // Returns the positions of the bits that a check covers.
 pub fn Graph.bits_in(self, check: Size) -> List<Int> {
   require check < @check_count
+  claim result == @covered(check)
 
   lane = check % @width
   @layers[check / @width].edges
     .map(edge => @position(edge.column, (lane + edge.shift) % lanes))
     .filter(position => 0 <= position < @block_bits())
+}
+
+// The same as `position` and `bits_in`, for claims to use.
+
+pub spec fn Graph.place(self, column: Int, lane: Int) -> Int {
+  column * @width - @padding() + lane % @width
+}
+
+pub spec fn Graph.covered(self, check: Int) -> [Int] {
+  claim every bit in result { 0 <= bit < @block_bits() }
+
+  if not 0 <= check < @check_count { return [] }
+  @covered_by(@layers[check / @width].edges, check % @width)
+}
+
+pub spec fn Graph.covered_by(self, edges: [Edge], lane: Int) -> [Int] {
+  edges
+    .map(edge => @place(edge.column, (lane + edge.shift) % lanes))
+    .filter(position => 0 <= position < @block_bits())
+}
+
+// A check holds for some scores if none of its bits is unknown, and an even number of them are 1.
+pub spec fn Graph.holds(self, check: Int, scores: [i8]) -> Bool {
+  scores.size == @block_bits()
+    and @covered(check).count(bit => scores.get(bit) is some(score) and score == 0) == 0
+    and @covered(check).count(bit => scores.get(bit) is some(score) and score < 0) % 2 == 0
+}
+
+// A block is valid if every check covers an even number of its 1s.
+pub spec fn Graph.is_valid(self, block: [Bool]) -> Bool {
+  block.size == @block_bits() and every check in 0..@check_count {
+    @covered(check).count(bit => block.get(bit) else false) % 2 == 0
+  }
+}
+
+pub proof fn valid_if_all_hold(graph: Graph, scores: [i8], block: [Bool]) {
+  require block.size == scores.size, scores.size == graph.block_bits()
+  require every at, score in scores { (score < 0) == block[at] }
+  claim if every check in 0..graph.check_count { graph.holds(check, scores) } {
+    graph.is_valid(block)
+  }
+
+  claim if graph.is_valid(block) and not scores.has(0) {
+    every check in 0..graph.check_count { graph.holds(check, scores) }
+  }
+
+  prove every check in 0..graph.check_count {
+    graph.covered(check).count(bit => block.get(bit) else false)
+      == graph.covered(check).count(bit => scores.get(bit) is some(score) and score < 0)
+  }
 }

@@ -1,13 +1,15 @@
 // Decides which checks hold for a guess at a block. Only this can declare a success.
 
-import ./graph { Graph, Layer }
+import ./graph { Edge, Graph, Lane, Layer }
 import ./packed
 
 // A bit is 1, 0 or unknown. The words are laid out as in packed.stet.
 pub data Guess { ones: List<u32>, unknown: List<u32> }
 
 // Takes each bit from the sign of its score.
-pub fn Guess.of(graph: Graph, scores: [i8]) -> Guess {
+fn Guess.of(graph: Graph, scores: [i8]) -> Guess {
+  claim result.stands_for(graph, scores)
+
   Guess {
     ones: packed.pack(graph, scores, score => score < 0),
     unknown: packed.pack(graph, scores, score => score == 0),
@@ -16,32 +18,128 @@ pub fn Guess.of(graph: Graph, scores: [i8]) -> Guess {
 
 // Returns the checks of a layer that don't hold. One with an unknown bit can't be said to.
 pub fn Guess.unmet_lanes(self, layer: Layer) -> u32 {
-  packed.odd_lanes(layer, @ones) | packed.touched_lanes(layer, @unknown)
-}
-
-pub fn meets_every_check(graph: Graph, scores: [i8]) -> Bool {
-  guess = Guess.of(graph, scores)
-  for at, layer in graph.layers {
-    unmet = guess.unmet_lanes(layer)
-    if unmet != 0 and unmet.trailing_zeros() < graph.check_count - at * graph.width { return false }
+  claim every edge in layer.edges { edge.column < @ones.size and edge.column < @unknown.size }
+  claim every lane in 0..32 {
+    has_bit32(result, lane)
+      == (packed.ones_in(layer.edges, @ones, lane) % 2 == 1
+        or packed.ones_in(layer.edges, @unknown, lane) > 0)
   }
 
-  true
+  odd = packed.odd_lanes(layer, @ones)
+  unsure = packed.touched_lanes(layer, @unknown)
+  prove every lane in 0..32 {
+    has_bit32(odd | unsure, lane) == (has_bit32(odd, lane) or has_bit32(unsure, lane))
+  } by bits
+
+  odd | unsure
 }
 
 // Returns the checks that don't hold for the scores' signs, in order.
 pub fn unmet_checks(graph: Graph, scores: [i8]) -> List<Size> {
+  require scores.size == graph.block_bits()
+  claim lists_unmet(graph, scores, result, graph.check_count)
+
   guess = Guess.of(graph, scores)
   var checks = List<Size>()
   for at, layer in graph.layers {
-    unmet = guess.unmet_lanes(layer)
-    if unmet == 0 { continue }
+    invariant lists_unmet(graph, scores, checks, min(at * graph.width, graph.check_count))
 
+    unmet = guess.unmet_lanes(layer)
     first = at * graph.width
-    for check in first..min(first + graph.width, graph.check_count) {
+    end = min(first + graph.width, graph.check_count)
+    prove every check in first..end {
+      has_bit32(unmet, check - first) != graph.holds(check, scores)
+    } by {
+      lane_is_check(graph, scores, guess, at, check)
+    }
+
+    if unmet == 0 { continue }
+    for check in first..end {
+      invariant lists_unmet(graph, scores, checks, min(check, graph.check_count))
+
       if (unmet >> (check - first)) & 1 == 1 { checks.push(check) }
     }
   }
 
   checks
+}
+
+// Says whether `unmet_checks` would be empty, without the cost of listing them.
+pub fn meets_every_check(graph: Graph, scores: [i8]) -> Bool {
+  require scores.size == graph.block_bits()
+  claim result == every check in 0..graph.check_count { graph.holds(check, scores) }
+
+  guess = Guess.of(graph, scores)
+  for at, layer in graph.layers {
+    invariant every check in 0..min(at * graph.width, graph.check_count) {
+      graph.holds(check, scores)
+    }
+
+    unmet = guess.unmet_lanes(layer)
+    first = at * graph.width
+    end = min(first + graph.width, graph.check_count)
+    prove every check in first..end {
+      has_bit32(unmet, check - first) != graph.holds(check, scores)
+    } by {
+      lane_is_check(graph, scores, guess, at, check)
+    }
+
+    if unmet == 0 { continue }
+    for check in first..end {
+      if (unmet >> (check - first)) & 1 == 1 { return false }
+    }
+  }
+
+  true
+}
+
+// Says that `checks` has just those below `end` that don't hold, in order.
+pub spec fn lists_unmet(graph: Graph, scores: [i8], checks: [Size], end: Int) -> Bool {
+  (every check in checks { check < end and not graph.holds(check, scores) })
+    and (every check in 0..end { graph.holds(check, scores) or checks.has(check) })
+    and every i in 1..checks.size { checks[i - 1] < checks[i] }
+}
+
+spec fn Guess.stands_for(self, graph: Graph, scores: [i8]) -> Bool {
+  (every column, word in @ones {
+    every lane in 0..32 {
+      has_bit32(word, lane) == (scores.get(graph.place(column, lane)) is some(score) and score < 0)
+    }
+  })
+    and every column, word in @unknown {
+      every lane in 0..32 {
+        has_bit32(word, lane)
+          == (scores.get(graph.place(column, lane)) is some(score) and score == 0)
+      }
+    }
+}
+
+proof fn counts_agree(graph: Graph, scores: [i8], guess: Guess, edges: [Edge], lane: Lane) {
+  require scores.size == graph.block_bits(), guess.stands_for(graph, scores)
+  require every edge in edges {
+    edge.column < guess.ones.size and edge.column < guess.unknown.size
+  }
+
+  claim packed.ones_in(edges, guess.ones, lane)
+    == graph.covered_by(edges, lane).count(bit => scores.get(bit) is some(score) and score < 0)
+  claim packed.ones_in(edges, guess.unknown, lane)
+    == graph.covered_by(edges, lane).count(bit => scores.get(bit) is some(score) and score == 0)
+}
+
+proof fn lane_is_check(graph: Graph, scores: [i8], guess: Guess, at: Size, check: Size) {
+  require scores.size == graph.block_bits(), guess.stands_for(graph, scores)
+  require at < graph.layers.size, check < graph.check_count
+  require at * graph.width <= check < at * graph.width + graph.width
+  require every edge in graph.layers[at].edges {
+    edge.column < guess.ones.size and edge.column < guess.unknown.size
+  }
+
+  spec edges = graph.layers[at].edges
+  spec lane = check - at * graph.width
+  claim graph.holds(check, scores)
+    == (packed.ones_in(edges, guess.ones, lane) % 2 == 0
+      and packed.ones_in(edges, guess.unknown, lane) == 0)
+
+  prove check / graph.width == at and check % graph.width == lane by { cases graph.width }
+  counts_agree(graph, scores, guess, edges, lane)
 }

@@ -4,7 +4,7 @@ pub module
 
 import ./build
 import ./encode
-import ./graph { Graph }
+import ./graph { Graph, valid_if_all_hold }
 import ./guess
 import ./min_sum
 
@@ -65,6 +65,7 @@ pub fn Code.block_bits(self) -> Int { @graph.block_bits() }
 // check holds if an even number of them are 1.
 pub fn Code.bits_in(self, check: Size) -> List<Int> {
   require check < @check_count()
+  claim result == @covered(check)
 
   @graph.bits_in(check)
 }
@@ -75,6 +76,10 @@ pub fn Code.encode(self, payload: [Bool]) -> List<Bool> fails WrongPayloadSize {
   if payload.size != expected { fail WrongPayloadSize { bits: payload.size, expected } }
   encode.encode(@graph.value, payload)
 }
+
+// For claims: the list that `bits_in` returns, and whether every check holds for a block.
+pub spec fn Code.covered(self, check: Int) -> [Int] { @graph.covered(check) }
+pub spec fn Code.is_valid(self, block: [Bool]) -> Bool { @graph.is_valid(block) }
 
 pub type Outcome = decoded(Decoded) | stuck(Stuck)
 
@@ -89,14 +94,23 @@ pub data Stuck { unmet_checks: List<Size>, guess: List<Score> }
 
 // Gathers the evidence for one block. `totals` has the sum of all the scores for each bit.
 pub type Receiver { pub readonly code: Code, pub readonly totals: List<Int> }
+  where totals.size == code.block_bits()
 
 pub fn Receiver.new(code: Code) -> Receiver {
+  claim identical(result.code, code) and every total in result.totals { total == 0 }
+
   Receiver { code, totals: List.filled(code.block_bits(), 0) }
 }
 
 // Adds scores for the bits from position `start` on. Pieces may come in any order, and a bit that's
 // heard twice gets the sum of its scores.
 pub fn Receiver.add(edit self, start: Int, scores: [Score]) fails OutsideBlock {
+  claim succeeds == (0 <= start and start + scores.size <= @code.block_bits())
+  claim identical(@code, old @code)
+  claim every at, total in @totals {
+    total == (old @totals)[at] + if succeeds { scores.get(at - start) else 0 } else { 0 }
+  }
+
   if start < 0 or start > @totals.size - scores.size {
     fail OutsideBlock { start, count: scores.size, block_bits: @totals.size }
   }
@@ -107,7 +121,26 @@ pub fn Receiver.add(edit self, start: Int, scores: [Score]) fails OutsideBlock {
 // Decodes the block from the evidence so far, which it leaves as it is. It stops as soon as every
 // check holds, and takes no rounds at all for a block that's complete and undamaged.
 pub fn Receiver.decode(self, max_rounds: Size = 50) -> Outcome {
+  // Success is declared only when every check holds.
+  claim if result is :decoded(found) {
+    @code.is_valid(found.block) and found.payload == found.block[..@code.payload_bits()]
+  }
+
+  // A failure lists exactly the checks that don't, and there's at least one.
+  claim if result is :stuck(stuck) {
+    stuck.guess.size == @code.block_bits()
+      and stuck.unmet_checks.size > 0
+      and guess.lists_unmet(@code.graph.value, stuck.guess, stuck.unmet_checks, @code.check_count())
+  }
+
+  // A valid block is never refused or altered, if every bit of it was heard.
+  spec heard = @totals.map(total => total < 0)
+  claim if @code.is_valid(heard) and not @totals.has(0) {
+    result is :decoded(found) and found.block == heard and found.rounds == 0
+  }
+
   as_heard = signs_of(@totals)
+  proof valid_if_all_hold(@code.graph.value, as_heard, heard)
   if guess.meets_every_check(@code.graph.value, as_heard) { return decoded(@code, as_heard, 0) }
 
   proposal = min_sum.propose(@code.graph.value, @totals, max_rounds)
@@ -117,11 +150,22 @@ pub fn Receiver.decode(self, max_rounds: Size = 50) -> Outcome {
 }
 
 simd fn signs_of(totals: [Int]) -> List<Score> {
+  claim result.size == totals.size and every at, sign in result { sign == totals[at].sign() }
+
   totals.map(total => if total < 0 { i8(-1) } else if total > 0 { 1 } else { 0 })
 }
 
 fn decoded(code: Code, signs: [Score], rounds: Size) -> Outcome {
+  proved require signs.size == code.block_bits()
+  proved require every check in 0..code.check_count() { code.graph.holds(check, signs) }
+  claim result is :decoded(found)
+    and code.is_valid(found.block)
+    and found.block == signs.map(sign => sign < 0)
+    and found.payload == found.block[..code.payload_bits()]
+    and found.rounds == rounds
+
   block = signs.map(sign => sign < 0)
+  proof valid_if_all_hold(code.graph.value, signs, block)
   :decoded(Decoded { payload: copy block[..code.payload_bits()], block, rounds })
 }
 

@@ -2,11 +2,18 @@
 // operation then covers all the checks of a layer.
 
 import masks
-import ./graph { Graph, Layer, Width, lanes }
+import ./graph { Edge, Graph, Lane, Layer, Width, lanes }
 
 // Returns a word for each column, whose bits say which values pass the test. The values may be
 // just the start of a block. Padding and anything past their end is 0.
 pub simd fn pack<T>(graph: Graph, values: [T], test: fn(T) -> Bool) -> List<u32> {
+  claim every column, word in result {
+    every lane in 0..32 {
+      has_bit32(word, lane)
+        == (values.get(graph.place(column, lane)) is some(value) and test(value))
+    }
+  }
+
   var words = List.filled(graph.column_count(), u32(0))
   padding = graph.padding()
   for column, edit word in words {
@@ -27,6 +34,8 @@ pub simd fn pack<T>(graph: Graph, values: [T], test: fn(T) -> Bool) -> List<u32>
 
 // Fills a word with copies of its first `width` bits.
 inline fn repeated(word: u32, width: Width) -> u32 {
+  claim every lane in 0..32 { has_bit32(result, lane) == has_bit32(word, lane % width) } by bits
+
   match width {
     1 => (word & 0x1) * 0xffff_ffff
     2 => (word & 0x3) * 0x5555_5555
@@ -58,14 +67,59 @@ pub simd fn unpack(graph: Graph, words: [u32]) -> List<Bool> {
 
 // Returns the checks of a layer that cover an odd number of the words' bits.
 pub fn odd_lanes(layer: Layer, words: [u32]) -> u32 {
+  claim every edge in layer.edges { edge.column < words.size }
+  claim every lane in 0..32 {
+    has_bit32(result, lane) == (ones_in(layer.edges, words, lane) % 2 == 1)
+  }
+
   var odd: u32 = 0
-  for edge in layer.edges { odd ^= words[edge.column].rotate_right(edge.shift) }
+  for at, edge in layer.edges {
+    invariant every lane in 0..32 {
+      has_bit32(odd, lane) == (ones_in(layer.edges[..at], words, lane) % 2 == 1)
+    }
+
+    word = words[edge.column]
+    proof lanes_combine(odd, word, edge.shift)
+    odd ^= word.rotate_right(edge.shift)
+  }
+
   odd
 }
 
 // Returns the checks of a layer that cover any of the words' bits.
 pub fn touched_lanes(layer: Layer, words: [u32]) -> u32 {
+  claim every edge in layer.edges { edge.column < words.size }
+  claim every lane in 0..32 {
+    has_bit32(result, lane) == (ones_in(layer.edges, words, lane) > 0)
+  }
+
   var touched: u32 = 0
-  for edge in layer.edges { touched |= words[edge.column].rotate_right(edge.shift) }
+  for at, edge in layer.edges {
+    invariant every lane in 0..32 {
+      has_bit32(touched, lane) == (ones_in(layer.edges[..at], words, lane) > 0)
+    }
+
+    word = words[edge.column]
+    proof lanes_combine(touched, word, edge.shift)
+    touched |= word.rotate_right(edge.shift)
+  }
+
   touched
+}
+
+// Counts the words' bits that the check in one lane covers.
+pub spec fn ones_in(edges: [Edge], words: [u32], lane: Int) -> Int {
+  edges.count(edge => has_bit32(words.get(edge.column) else 0, (lane + edge.shift) % 32))
+}
+
+proof fn lanes_combine(total: u32, word: u32, shift: Lane) {
+  claim every lane in 0..32 {
+    has_bit32(total ^ word.rotate_right(shift), lane)
+      == (has_bit32(total, lane) != has_bit32(word, (lane + shift) % 32))
+  } by bits
+
+  claim every lane in 0..32 {
+    has_bit32(total | word.rotate_right(shift), lane)
+      == (has_bit32(total, lane) or has_bit32(word, (lane + shift) % 32))
+  } by bits
 }
