@@ -72,6 +72,9 @@ pub fn Code.bits_in(self, check: Size) -> List<Int> {
 
 // Returns a complete block, which is the payload and then its parity.
 pub fn Code.encode(self, payload: [Bool]) -> List<Bool> fails WrongPayloadSize {
+  claim succeeds == (payload.size == @payload_bits())
+  claim if succeeds { @is_valid(result) and result[..payload.size] == payload }
+
   expected = @payload_bits()
   if payload.size != expected { fail WrongPayloadSize { bits: payload.size, expected } }
   encode.encode(@graph.value, payload)
