@@ -9,7 +9,7 @@ import random { Rng }
 import ./deck { Deck, numbers }
 import ./draft { Draft }
 import ./extension
-import ./graph { Graph, Width, lanes }
+import ./graph { Graph, Width, has_no_squares, lanes }
 import ./spacing
 
 // With fewer layers the hub would join two neighbors, which already share a bit of the chain.
@@ -39,8 +39,18 @@ fn free_pairs(checks: Size) -> Int { checks * (checks - 1) / 2 - (checks - 1) - 
 
 // Each payload bit needs a pair of checks that no other bit has.
 pub fn least_parity_bits(payload_bits: Size) -> Size {
+  claim every bits: Size {
+    (bits >= result) == (bits >= 5 and bits * (bits - 3) >= 2 * payload_bits + 4)
+  }
+
   var checks = max(least_core_layers, (2 * payload_bits).isqrt())
-  while free_pairs(checks) < payload_bits { checks += 1 }
+  while free_pairs(checks) < payload_bits {
+    invariant checks == 5 or (checks > 5 and (checks - 1) * (checks - 4) < 2 * payload_bits + 4)
+    decreases payload_bits - free_pairs(checks)
+
+    checks += 1
+  }
+
   checks
 }
 
@@ -48,7 +58,9 @@ pub fn least_parity_bits(payload_bits: Size) -> Size {
 fn most_core_bits(payload_bits: Size) -> Size { max(payload_bits, 32) }
 
 pub fn build(seed: Int, payload_bits: Size, parity_bits: Size, extra_bits: Size) -> Graph {
-  require parity_bits >= least_parity_bits(payload_bits)
+  proved require parity_bits >= least_parity_bits(payload_bits)
+  claim has_no_squares(result.layers, result.width)
+  claim result.payload_bits == payload_bits and result.check_count == parity_bits + extra_bits
 
   var rng = random.new(seed)
   var draft = build_core(edit rng, payload_bits, min(parity_bits, most_core_bits(payload_bits)))

@@ -1,6 +1,6 @@
 // A graph that's being built. It refuses any edge that would make two checks share two bits.
 
-import ./graph { Edge, Lane, Layer, Width }
+import ./graph { Edge, Lane, Layer, Width, are_apart, has_no_squares, is_square, lanes }
 
 // An edge, as its column sees it.
 pub data Link { layer: Size, shift: Lane }
@@ -10,6 +10,13 @@ pub type Draft {
   pub readonly layers: List<Layer> = [],
   pub readonly columns: List<List<Link>> = [],
 }
+  claim has_no_squares(@layers, @width)
+  claim every at, layer in @layers {
+    every edge in layer.edges {
+      edge.column < @columns.size
+        and @columns[edge.column].has(Link { layer: at, shift: edge.shift })
+    }
+  }
 
 pub fn Draft.new(width: Width) -> Draft { Draft { width } }
 
@@ -20,7 +27,10 @@ pub fn Draft.add_columns(edit self, count: Size) { @columns.grow_by(count, []) }
 // Adds an edge with the first allowed shift, counting up from `wanted` and wrapping around. Returns
 // false if no shift is allowed.
 pub fn Draft.connect(edit self, layer: Size, column: Size, wanted: Lane) -> Bool {
+  require column < @columns.size
+
   shift = @free_shift(layer, column, wanted) else return false
+  proof stays_square_free(self, layer, Edge { column, shift })
   @layers[layer].edges.push(Edge { column, shift })
   @columns[column].push(Link { layer, shift })
   true
@@ -29,17 +39,40 @@ pub fn Draft.connect(edit self, layer: Size, column: Size, wanted: Lane) -> Bool
 // A shift is ruled out if a check of this layer can already reach the bit in three steps: to
 // another of its bits, to another check on that bit, and from there to the column.
 fn Draft.free_shift(self, layer: Size, column: Size, wanted: Lane) -> Lane? {
+  require column < @columns.size
+  claim if result is some(shift) {
+    shift < @width and layer < @layers.size and every edge in @layers[layer].edges {
+      edge.column != column and @avoids(edge, @columns[column], shift)
+    }
+  }
+
   var is_taken = [false; 32]
-  for edge in @layers[layer].edges {
+  edges = @layers[layer].edges
+  for done, edge in edges {
+    invariant every earlier in edges[..done] {
+      earlier.column != column and every shift in 0..@width {
+        is_taken[shift] or @avoids(earlier, @columns[column], shift)
+      }
+    }
+
     if edge.column == column { return none }
 
     // `near` has to be the outer loop. A new column has no links, but the one it joins can have
     // millions.
-    for near in @columns[column] {
-      for far in @columns[edge.column] {
-        if near.layer == far.layer {
-          is_taken[(edge.shift - far.shift + near.shift) & (@width - 1)] = true
+    spec before = is_taken
+    for nears, near in @columns[column] {
+      invariant every shift in 0..@width {
+        is_taken[shift] or (not before[shift] and @avoids(edge, @columns[column][..nears], shift))
+      }
+
+      spec middle = is_taken
+      for fars, far in @columns[edge.column] {
+        invariant every shift in 0..@width { is_taken[shift] or not middle[shift] }
+        invariant every other in @columns[edge.column][..fars] {
+          other.layer != near.layer or is_taken[closing_shift(edge, other, near, @width)]
         }
+
+        if near.layer == far.layer { is_taken[closing_shift(edge, far, near, @width)] = true }
       }
     }
   }
@@ -50,6 +83,20 @@ fn Draft.free_shift(self, layer: Size, column: Size, wanted: Lane) -> Lane? {
   }
 
   none
+}
+
+// Returns the shift that would make a square with these three edges.
+fn closing_shift(edge: Edge, far: Link, near: Link, width: Width) -> Lane {
+  (lanes + edge.shift - far.shift + near.shift) % width
+}
+
+// Says that `shift` closes no square through `edge` and one of the `nears`.
+spec fn Draft.avoids(self, edge: Edge, nears: [Link], shift: Int) -> Bool {
+  every near in nears {
+    every far in @columns[edge.column] {
+      far.layer != near.layer or shift != closing_shift(edge, far, near, @width)
+    }
+  }
 }
 
 // Returns each way that a new column could join two layers: the first with no shift, the second,
@@ -74,4 +121,64 @@ pub fn Draft.free_pairs(self) -> List<(Size, Size, Lane)> {
   }
 
   pairs
+}
+
+proof fn stays_square_free(draft: Draft, layer: Size, added: Edge) {
+  require layer < draft.layers.size, added.shift < draft.width
+  require added.column < draft.columns.size
+
+  spec edges = draft.layers[layer].edges
+
+  require every edge in edges {
+    edge.column != added.column and draft.avoids(edge, draft.columns[added.column], added.shift)
+  }
+
+  claim every at, other in draft.layers {
+    at == layer
+      or (are_apart(edges + [added], other.edges, draft.width)
+        and are_apart(other.edges, edges + [added], draft.width))
+  } by {
+    stays_apart(draft, layer, added, at)
+  }
+}
+
+proof fn stays_apart(draft: Draft, layer: Size, added: Edge, other: Size) {
+  require layer < draft.layers.size, other < draft.layers.size, added.shift < draft.width
+  require added.column < draft.columns.size
+
+  spec edges = draft.layers[layer].edges
+  spec others = draft.layers[other].edges
+
+  require every edge in edges {
+    edge.column != added.column and draft.avoids(edge, draft.columns[added.column], added.shift)
+  }
+
+  claim other == layer
+    or (are_apart(edges + [added], others, draft.width)
+      and are_apart(others, edges + [added], draft.width))
+
+  if other == layer { return }
+  prove every edge in edges {
+    every near in others {
+      every far in others { not is_square(added, edge, near, far, draft.width) }
+    }
+  } by {
+    closes_square(added, edge, near, far, other, draft.width)
+  }
+
+  prove are_apart(edges, others, draft.width) and are_apart(others, edges, draft.width)
+}
+
+proof fn closes_square(added: Edge, edge: Edge, near: Edge, far: Edge, layer: Size, width: Width) {
+  require added.shift < width
+  claim if is_square(added, edge, near, far, width) {
+    added.shift == closing_shift(
+      edge,
+      Link { layer, shift: far.shift },
+      Link { layer, shift: near.shift },
+      width,
+    )
+  } by {
+    cases width
+  }
 }

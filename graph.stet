@@ -104,3 +104,92 @@ pub proof fn valid_if_all_hold(graph: Graph, scores: [i8], block: [Bool]) {
       == graph.covered(check).count(bit => scores.get(bit) is some(score) and score < 0)
   }
 }
+
+// Says that no two checks share two bits, in terms of the edges. A layer can meet a column at only
+// one shift, and two layers that meet in two columns have to pair up their lanes differently in
+// each.
+pub spec fn has_no_squares(layers: [Layer], width: Width) -> Bool {
+  (every layer in layers {
+    every one in layer.edges {
+      every other in layer.edges { one.column != other.column or one.shift == other.shift }
+    }
+  })
+    and every a, upper in layers {
+      every b, lower in layers { a == b or are_apart(upper.edges, lower.edges, width) }
+    }
+}
+
+pub spec fn are_apart(upper: [Edge], lower: [Edge], width: Width) -> Bool {
+  every upper_left in upper {
+    every upper_right in upper {
+      every lower_left in lower {
+        every lower_right in lower {
+          not is_square(upper_left, upper_right, lower_left, lower_right, width)
+        }
+      }
+    }
+  }
+}
+
+pub spec fn is_square(
+  upper_left: Edge,
+  upper_right: Edge,
+  lower_left: Edge,
+  lower_right: Edge,
+  width: Width,
+) -> Bool {
+  upper_left.column == lower_left.column
+    and upper_right.column == lower_right.column
+    and upper_left.column != upper_right.column
+    and (upper_left.shift + lower_right.shift) % width
+      == (upper_right.shift + lower_left.shift) % width
+}
+
+// Two different checks can't both cover two different bits.
+pub proof fn share_one_bit(graph: Graph, first: Int, second: Int, left: Int, right: Int) {
+  require has_no_squares(graph.layers, graph.width)
+  require graph.covered(first).has(left), graph.covered(first).has(right)
+  require graph.covered(second).has(left), graph.covered(second).has(right)
+  claim first == second or left == right
+
+  upper_left = edge_to(graph, first, left)
+  upper_right = edge_to(graph, first, right)
+  lower_left = edge_to(graph, second, left)
+  lower_right = edge_to(graph, second, right)
+  same_bit(graph, first, upper_left, second, lower_left)
+  same_bit(graph, first, upper_right, second, lower_right)
+  width = graph.width
+  if first / width == second / width {
+    prove upper_left.shift == lower_left.shift
+    prove first == second by { cases width }
+  } else {
+    prove not is_square(upper_left, upper_right, lower_left, lower_right, width)
+    prove (upper_left.shift + lower_right.shift) % width
+        == (upper_right.shift + lower_left.shift) % width by {
+      cases width
+    }
+
+    prove upper_left == upper_right
+  }
+}
+
+spec fn Graph.reached(self, check: Int, edge: Edge) -> Int {
+  @place(edge.column, (check % @width + edge.shift) % lanes)
+}
+
+// Returns the edge by which a check covers a bit.
+spec fn edge_to(graph: Graph, check: Int, bit: Int) -> Edge {
+  require graph.covered(check).has(bit)
+  claim graph.layers[check / graph.width].edges.has(result) and graph.reached(check, result) == bit
+
+  edges = graph.layers[check / graph.width].edges
+  edges[edges.find_where(edge => graph.reached(check, edge) == bit) else 0]
+}
+
+proof fn same_bit(graph: Graph, first: Size, upper: Edge, second: Size, lower: Edge) {
+  require graph.reached(first, upper) == graph.reached(second, lower)
+  claim upper.column == lower.column
+      and (first + upper.shift) % graph.width == (second + lower.shift) % graph.width by {
+    cases graph.width
+  }
+}

@@ -4,7 +4,7 @@ pub module
 
 import ./build
 import ./encode
-import ./graph { Graph, valid_if_all_hold }
+import ./graph { Graph, has_no_squares, share_one_bit, valid_if_all_hold }
 import ./guess
 import ./min_sum
 
@@ -40,6 +40,7 @@ OutsideBlock is Shown {
 
 // A set of parity checks. It never changes, and copies of it share their memory.
 pub type Code { graph: Frozen<Graph> }
+  claim has_no_squares(@graph.layers, @graph.width)
 
 // Builds a code. The same seed and sizes always give the same one.
 //
@@ -48,6 +49,13 @@ pub type Code { graph: Frozen<Graph> }
 // doesn't change any of the earlier ones.
 pub fn Code.new(seed: Int, payload_bits: Size, parity_bits: Size, extra_bits: Size = 0) -> Code
     fails TooLittleParity {
+  claim if succeeds {
+    result.payload_bits() == payload_bits and result.check_count() == parity_bits + extra_bits
+  }
+
+  // Any parity is accepted that leaves a pair of checks free for each bit of the payload.
+  claim succeeds == (parity_bits >= 5 and parity_bits * (parity_bits - 3) >= 2 * payload_bits + 4)
+
   least_parity_bits = build.least_parity_bits(payload_bits)
   if parity_bits < least_parity_bits { fail TooLittleParity { payload_bits, least_parity_bits } }
   Code { graph: Frozen.of(build.build(seed, payload_bits, parity_bits, extra_bits)) }
@@ -83,6 +91,15 @@ pub fn Code.encode(self, payload: [Bool]) -> List<Bool> fails WrongPayloadSize {
 // For claims: the list that `bits_in` returns, and whether every check holds for a block.
 pub spec fn Code.covered(self, check: Int) -> [Int] { @graph.covered(check) }
 pub spec fn Code.is_valid(self, block: [Bool]) -> Bool { @graph.is_valid(block) }
+
+// No two checks share more than one bit.
+pub proof fn checks_share_one_bit(code: Code, first: Int, second: Int, left: Int, right: Int) {
+  require code.covered(first).has(left), code.covered(first).has(right)
+  require code.covered(second).has(left), code.covered(second).has(right)
+  claim first == second or left == right
+
+  share_one_bit(code.graph.value, first, second, left, right)
+}
 
 pub type Outcome = decoded(Decoded) | stuck(Stuck)
 
