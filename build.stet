@@ -45,7 +45,6 @@ pub fn least_parity_bits(payload_bits: Size) -> Size {
 
   var checks = max(least_core_layers, (2 * payload_bits).isqrt())
   while free_pairs(checks) < payload_bits {
-    invariant checks == 5 or (checks > 5 and (checks - 1) * (checks - 4) < 2 * payload_bits + 4)
     decreases payload_bits - free_pairs(checks)
 
     checks += 1

@@ -1,6 +1,6 @@
 // Works out a payload's parity, in time that's linear in the size of the block.
 
-import ./graph { Graph, valid_if_all_hold }
+import ./graph { Graph }
 import ./guess
 import ./packed
 
@@ -15,7 +15,6 @@ pub fn encode(graph: Graph, payload: [Bool]) -> List<Bool> {
     panic("the parity is laid out as build.stet says")
   }
 
-  proof valid_if_all_hold(graph, scores, block)
   block
 }
 

@@ -9,6 +9,8 @@
 // column begins with padding, which is always 0 and is never sent. The last layer and its column
 // may be cut short.
 
+part proofs/graph
+
 // A vector always has this many lanes. A narrower group is repeated to fill it.
 pub const lanes = 32
 
@@ -88,23 +90,6 @@ pub spec fn Graph.is_valid(self, block: [Bool]) -> Bool {
   }
 }
 
-pub proof fn valid_if_all_hold(graph: Graph, scores: [i8], block: [Bool]) {
-  require block.size == scores.size, scores.size == graph.block_bits()
-  require every at, score in scores { (score < 0) == block[at] }
-  claim if every check in 0..graph.check_count { graph.holds(check, scores) } {
-    graph.is_valid(block)
-  }
-
-  claim if graph.is_valid(block) and not scores.has(0) {
-    every check in 0..graph.check_count { graph.holds(check, scores) }
-  }
-
-  prove every check in 0..graph.check_count {
-    graph.covered(check).count(bit => block.get(bit) else false)
-      == graph.covered(check).count(bit => scores.get(bit) is some(score) and score < 0)
-  }
-}
-
 // Says that no two checks share two bits, in terms of the edges. A layer can meet a column at only
 // one shift, and two layers that meet in two columns have to pair up their lanes differently in
 // each.
@@ -143,53 +128,4 @@ pub spec fn is_square(
     and upper_left.column != upper_right.column
     and (upper_left.shift + lower_right.shift) % width
       == (upper_right.shift + lower_left.shift) % width
-}
-
-// Two different checks can't both cover two different bits.
-pub proof fn share_one_bit(graph: Graph, first: Int, second: Int, left: Int, right: Int) {
-  require has_no_squares(graph.layers, graph.width)
-  require graph.covered(first).has(left), graph.covered(first).has(right)
-  require graph.covered(second).has(left), graph.covered(second).has(right)
-  claim first == second or left == right
-
-  upper_left = edge_to(graph, first, left)
-  upper_right = edge_to(graph, first, right)
-  lower_left = edge_to(graph, second, left)
-  lower_right = edge_to(graph, second, right)
-  same_bit(graph, first, upper_left, second, lower_left)
-  same_bit(graph, first, upper_right, second, lower_right)
-  width = graph.width
-  if first / width == second / width {
-    prove upper_left.shift == lower_left.shift
-    prove first == second by { cases width }
-  } else {
-    prove not is_square(upper_left, upper_right, lower_left, lower_right, width)
-    prove (upper_left.shift + lower_right.shift) % width
-        == (upper_right.shift + lower_left.shift) % width by {
-      cases width
-    }
-
-    prove upper_left == upper_right
-  }
-}
-
-spec fn Graph.reached(self, check: Int, edge: Edge) -> Int {
-  @place(edge.column, (check % @width + edge.shift) % lanes)
-}
-
-// Returns the edge by which a check covers a bit.
-spec fn edge_to(graph: Graph, check: Int, bit: Int) -> Edge {
-  require graph.covered(check).has(bit)
-  claim graph.layers[check / graph.width].edges.has(result) and graph.reached(check, result) == bit
-
-  edges = graph.layers[check / graph.width].edges
-  edges[edges.find_where(edge => graph.reached(check, edge) == bit) else 0]
-}
-
-proof fn same_bit(graph: Graph, first: Size, upper: Edge, second: Size, lower: Edge) {
-  require graph.reached(first, upper) == graph.reached(second, lower)
-  claim upper.column == lower.column
-      and (first + upper.shift) % graph.width == (second + lower.shift) % graph.width by {
-    cases graph.width
-  }
 }

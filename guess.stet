@@ -1,5 +1,7 @@
 // Decides which checks hold for a guess at a block. Only this can declare a success.
 
+part proofs/guess
+
 import ./graph { Edge, Graph, Lane, Layer }
 import ./packed
 
@@ -25,13 +27,7 @@ pub fn Guess.unmet_lanes(self, layer: Layer) -> u32 {
         or packed.ones_in(layer.edges, @unknown, lane) > 0)
   }
 
-  odd = packed.odd_lanes(layer, @ones)
-  unsure = packed.touched_lanes(layer, @unknown)
-  prove every lane in 0..32 {
-    has_bit32(odd | unsure, lane) == (has_bit32(odd, lane) or has_bit32(unsure, lane))
-  } by bits
-
-  odd | unsure
+  packed.odd_lanes(layer, @ones) | packed.touched_lanes(layer, @unknown)
 }
 
 // Returns the checks that don't hold for the scores' signs, in order.
@@ -42,8 +38,6 @@ pub fn unmet_checks(graph: Graph, scores: [i8]) -> List<Size> {
   guess = Guess.of(graph, scores)
   var checks = List<Size>()
   for at, layer in graph.layers {
-    invariant lists_unmet(graph, scores, checks, min(at * graph.width, graph.check_count))
-
     unmet = guess.unmet_lanes(layer)
     first = at * graph.width
     end = min(first + graph.width, graph.check_count)
@@ -112,34 +106,4 @@ spec fn Guess.stands_for(self, graph: Graph, scores: [i8]) -> Bool {
           == (scores.get(graph.place(column, lane)) is some(score) and score == 0)
       }
     }
-}
-
-proof fn counts_agree(graph: Graph, scores: [i8], guess: Guess, edges: [Edge], lane: Lane) {
-  require scores.size == graph.block_bits(), guess.stands_for(graph, scores)
-  require every edge in edges {
-    edge.column < guess.ones.size and edge.column < guess.unknown.size
-  }
-
-  claim packed.ones_in(edges, guess.ones, lane)
-    == graph.covered_by(edges, lane).count(bit => scores.get(bit) is some(score) and score < 0)
-  claim packed.ones_in(edges, guess.unknown, lane)
-    == graph.covered_by(edges, lane).count(bit => scores.get(bit) is some(score) and score == 0)
-}
-
-proof fn lane_is_check(graph: Graph, scores: [i8], guess: Guess, at: Size, check: Size) {
-  require scores.size == graph.block_bits(), guess.stands_for(graph, scores)
-  require at < graph.layers.size, check < graph.check_count
-  require at * graph.width <= check < at * graph.width + graph.width
-  require every edge in graph.layers[at].edges {
-    edge.column < guess.ones.size and edge.column < guess.unknown.size
-  }
-
-  spec edges = graph.layers[at].edges
-  spec lane = check - at * graph.width
-  claim graph.holds(check, scores)
-    == (packed.ones_in(edges, guess.ones, lane) % 2 == 0
-      and packed.ones_in(edges, guess.unknown, lane) == 0)
-
-  prove check / graph.width == at and check % graph.width == lane by { cases graph.width }
-  counts_agree(graph, scores, guess, edges, lane)
 }

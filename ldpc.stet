@@ -185,7 +185,6 @@ fn decoded(code: Code, signs: [Score], rounds: Size) -> Outcome {
     and found.rounds == rounds
 
   block = signs.map(sign => sign < 0)
-  proof valid_if_all_hold(code.graph.value, signs, block)
   :decoded(Decoded { payload: copy block[..code.payload_bits()], block, rounds })
 }
 

@@ -3,7 +3,7 @@
 // the next layer hears of it at once. This only proposes a guess, which guess.stet then judges.
 
 import masks
-import ./graph { Graph, Lane, Layer, lanes }
+import ./graph { Graph, Layer, lanes }
 import ./guess { Guess }
 import ./packed
 
@@ -19,8 +19,8 @@ const layers_in_cache = 512
 
 type Row = [i16; lanes]
 
-// The belief in each bit of a column, turned so that `row` starts at lane `turn`. The row is stored
-// twice over, so that a single load can read it at any other turn.
+// The belief in each bit of a column, turned so that `row` starts at the lane in `turns`. It's
+// stored twice over, so that a single load can read it at any other turn.
 type Column { row: [i16; 2 * lanes] }
 
 type Beliefs { columns: List<Column>, turns: List<u8> }

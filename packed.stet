@@ -2,7 +2,7 @@
 // operation then covers all the checks of a layer.
 
 import masks
-import ./graph { Edge, Graph, Lane, Layer, Width, lanes }
+import ./graph { Edge, Graph, Layer, Width, lanes }
 
 // Returns a word for each column, whose bits say which values pass the test. The values may be
 // just the start of a block. Padding and anything past their end is 0.
@@ -78,9 +78,7 @@ pub fn odd_lanes(layer: Layer, words: [u32]) -> u32 {
       has_bit32(odd, lane) == (ones_in(layer.edges[..at], words, lane) % 2 == 1)
     }
 
-    word = words[edge.column]
-    proof lanes_combine(odd, word, edge.shift)
-    odd ^= word.rotate_right(edge.shift)
+    odd ^= words[edge.column].rotate_right(edge.shift)
   }
 
   odd
@@ -99,9 +97,7 @@ pub fn touched_lanes(layer: Layer, words: [u32]) -> u32 {
       has_bit32(touched, lane) == (ones_in(layer.edges[..at], words, lane) > 0)
     }
 
-    word = words[edge.column]
-    proof lanes_combine(touched, word, edge.shift)
-    touched |= word.rotate_right(edge.shift)
+    touched |= words[edge.column].rotate_right(edge.shift)
   }
 
   touched
@@ -110,16 +106,4 @@ pub fn touched_lanes(layer: Layer, words: [u32]) -> u32 {
 // Counts the words' bits that the check in one lane covers.
 pub spec fn ones_in(edges: [Edge], words: [u32], lane: Int) -> Int {
   edges.count(edge => has_bit32(words.get(edge.column) else 0, (lane + edge.shift) % 32))
-}
-
-proof fn lanes_combine(total: u32, word: u32, shift: Lane) {
-  claim every lane in 0..32 {
-    has_bit32(total ^ word.rotate_right(shift), lane)
-      == (has_bit32(total, lane) != has_bit32(word, (lane + shift) % 32))
-  } by bits
-
-  claim every lane in 0..32 {
-    has_bit32(total | word.rotate_right(shift), lane)
-      == (has_bit32(total, lane) or has_bit32(word, (lane + shift) % 32))
-  } by bits
 }

@@ -18,6 +18,5 @@ pub fn round_trip(code: Code, payload: [Bool], strengths: [Strength], max_rounds
     strengths[at]
   }))
 
-  prove receiver.totals.map(total => total < 0) == block
   receiver.decode(max_rounds)
 }
