@@ -81,3 +81,22 @@ test "no seed makes a code in which a few flips go unnoticed" {
 test "a small payload can have any amount of extra parity" {
   expect_well_formed(Code(8, each(0, 1, 12), 8, extra_bits: 1500))
 }
+
+// A sender and a receiver may have different versions, so a change to these breaks their link.
+// There's one for each way that a core is built.
+test "a seed's code never changes" {
+  expect fingerprint(Code(1, 1024, 256, extra_bits: 9000)) == 905720291
+  expect fingerprint(Code(2, 2000, 256)) == 732716527
+  expect fingerprint(Code(3, 1000, 110)) == 341210225
+  expect fingerprint(Code(-4, 1000, 47, extra_bits: 20)) == 38447390
+}
+
+fn fingerprint(code: Code) -> Int {
+  var hash = 0
+  for bits in all_checks(code) {
+    for bit in bits.sorted() { hash = (hash * 31 + bit) % 1_000_000_007 }
+    hash = hash * 37 % 1_000_000_007
+  }
+
+  hash
+}

@@ -1,0 +1,46 @@
+// Runs blocks that are too long or too many for the ordinary tests, through optimized code.
+
+import ldpc { Code, Receiver, Score }
+import random { Rng }
+
+fn noisy_scores(block: [Bool], noise: F64, edit rng: Rng) -> List<Score> {
+  block.map(bit => {
+    level = (if bit { -1.0 } else { 1.0 }) + noise * rng.normal()
+    i8((24.0 * level).round().to_int_clamped(-127, 127))
+  })
+}
+
+// Sends the block up to each of the `ends` in turn, and returns the first that decodes it.
+fn bits_needed(code: Code, ends: [Int], noise: F64, edit rng: Rng) -> Int? {
+  payload = List.filled_by(code.payload_bits(), _ => rng.next() & 1 == 1)
+  scores = noisy_scores(code.encode(payload), noise, edit rng)
+  var receiver = Receiver(code), sent = 0
+  for end in ends {
+    receiver.add(sent, scores[sent..end])
+    sent = end
+    if receiver.decode() is :decoded(decoded) {
+      if decoded.payload != payload { panic("the payload is wrong") }
+      return sent
+    }
+  }
+
+  none
+}
+
+fn main() {
+  var rng = random.new(1)
+  long = Code(1, 1_000_003, 250_001, extra_bits: 750_000)
+  if bits_needed(long, [1_250_004, 2_000_004], 0.8, edit rng) != 2_000_004 {
+    panic("a million bits should need their extra parity, and then decode")
+  }
+
+  // About 1 bit in 8 is wrong. A decoder with an error floor loses some of these.
+  medium = Code(2, 16_384, 16_384)
+  for _ in 0..200 {
+    if bits_needed(medium, [32_768], 0.86, edit rng) is none { panic("a block is stuck") }
+  }
+
+  // These took minutes while a repeated column was searched for each new layer.
+  repeated = Code(3, 32, 32, extra_bits: 2_000_000)
+  if bits_needed(repeated, [2_000_064], 10.0, edit rng) is none { panic("repeats should add up") }
+}
