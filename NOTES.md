@@ -13,3 +13,10 @@
 5. Scores that I add later add to those that I've already given. None is lost, and their order doesn't matter.
 6. A bit that there's no evidence for is never guessed. If every score that I give has the right sign or is 0, I never get a wrong payload.
 7. The same seed and sizes always build the same code, so that a sender and a receiver agree.
+
+## Other rules
+- A payload with none of its parity is never taken on trust, even if it's undamaged. The decoder reports that it's stuck.
+- A bit of extra parity that wasn't received is worked out from the others, so it can't make a check fail by itself.
+- Each `decode` starts afresh from the summed scores, so an earlier attempt doesn't affect it.
+- A code needs at least 5 bits of parity. Its payload may be empty, and no size has an upper limit but memory.
+- `parity_bits` and `extra_bits` aren't interchangeable. Moving bits from one to the other can give a different code.
