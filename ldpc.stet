@@ -53,12 +53,23 @@ pub fn Code.new(seed: Int, payload_bits: Size, parity_bits: Size, extra_bits: Si
     result.payload_bits() == payload_bits and result.check_count() == parity_bits + extra_bits
   }
 
-  // Any parity is accepted that leaves a pair of checks free for each bit of the payload.
-  claim succeeds == (parity_bits >= 5 and parity_bits * (parity_bits - 3) >= 2 * payload_bits + 4)
+  claim succeeds == is_enough_parity(payload_bits, parity_bits)
+
+  // A refusal names the least parity that would be accepted.
+  claim if fails TooLittleParity(refusal) {
+    refusal.payload_bits == payload_bits and every bits: Size {
+      is_enough_parity(payload_bits, bits) == (bits >= refusal.least_parity_bits)
+    }
+  }
 
   least_parity_bits = build.least_parity_bits(payload_bits)
   if parity_bits < least_parity_bits { fail TooLittleParity { payload_bits, least_parity_bits } }
   Code { graph: Frozen.of(build.build(seed, payload_bits, parity_bits, extra_bits)) }
+}
+
+// For claims: any parity is accepted that leaves a pair of checks free for each bit of the payload.
+pub spec fn is_enough_parity(payload_bits: Int, parity_bits: Int) -> Bool {
+  parity_bits >= 5 and parity_bits * (parity_bits - 3) >= 2 * payload_bits + 4
 }
 
 pub fn Code.payload_bits(self) -> Size { @graph.payload_bits }
@@ -151,6 +162,12 @@ pub fn Receiver.decode(self, max_rounds: Size = 50) -> Outcome {
     stuck.guess.size == @code.block_bits()
       and stuck.unmet_checks.size > 0
       and guess.lists_unmet(@code.graph.value, stuck.guess, stuck.unmet_checks, @code.check_count())
+  }
+
+  // It keeps to the limit even if it's stuck, and reports the rounds that it really ran.
+  claim min_sum.run_round.calls.size <= max_rounds
+  claim if result is :decoded(found) {
+    found.rounds <= max_rounds and found.rounds == min_sum.run_round.calls.size
   }
 
   // A valid block is never refused or altered, if every bit of it was heard.

@@ -31,6 +31,7 @@ pub data Proposal { signs: List<i8>, rounds: Size }
 // Runs until every check holds, or for `max_rounds`.
 pub fn propose(graph: Graph, totals: [Int], max_rounds: Size) -> Proposal {
   require totals.size == graph.block_bits()
+  claim run_round.calls.size == result.rounds and result.rounds <= max_rounds
 
   scale = Scale.of(totals)
   var beliefs = initial_beliefs(graph, totals, scale)
@@ -131,7 +132,7 @@ simd fn initial_beliefs(graph: Graph, totals: [Int], scale: Scale) -> Beliefs {
 }
 
 // `messages` has a row for each edge of the active layers, with what its checks last told its bits.
-simd fn run_round(
+pub simd fn run_round(
   layers: [Layer],
   active: [Int],
   discount: u16,
