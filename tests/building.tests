@@ -13,6 +13,8 @@ fn checks_by_bit(code: Code) -> List<List<Int>> {
 }
 
 fn expect_well_formed(code: Code) {
+  expect all_checks(code).all(bits => not bits.is_empty())
+
   var pairs = Set<(Int, Int)>()
   for bit, checks in checks_by_bit(code) {
     expect checks.size >= if bit < code.payload_bits() { 2 } else { 1 }
@@ -45,6 +47,30 @@ test "a code has the sizes that were asked for" {
 
 test "each check covers only a few bits" {
   expect all_checks(Code(4, 2048, 2048)).all(bits => bits.size <= 8)
+}
+
+// The first parity's checks share out the payload's bits, so they grow as it gets scarce.
+fn expect_sparse(code: Code, parity_bits: Size) {
+  share = (5 * code.payload_bits()).ceil_div(parity_bits)
+  for check, bits in all_checks(code) {
+    expect bits.size <= if check < parity_bits { max(share + 5, 10) } else { 17 }
+  }
+}
+
+test "no check covers much more than its share of the payload" (recipe: Recipe) {
+  code = recipe.code()
+  expect_sparse(code, code.check_count() - recipe.extra_bits)
+}
+
+test "that holds from the least parity to more than the payload" {
+  parity_bits = each(92, 128, 190, 256, 512, 2000, 4000, 9000)
+  expect_sparse(Code(4, 4000, parity_bits, extra_bits: 500), parity_bits)
+}
+
+// Each payload bit is in two checks, so these have to cover 211 of them on average.
+test "checks are long where parity is scarce" {
+  sizes = all_checks(Code(1, 100_000, 948)).map(bits => bits.size)
+  expect sizes.max() == 326
 }
 
 test "too little parity is refused, with the least that would do" {

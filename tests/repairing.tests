@@ -1,4 +1,4 @@
-import ldpc { Code }
+import ldpc { Code, Outcome }
 import random
 import ./helpers {
   Recipe, clean_scores, expect_honest, noisy_scores, payload_of, random_payload, receive,
@@ -39,7 +39,47 @@ test "scores that are right or 0 never give a wrong bit" (recipe: Recipe, seed: 
     if rng.below(512) < lost { 0 } else { sign * i8(rng.between(1, 127)) }
   })
 
-  outcome = receive(code, scores).decode(max_rounds: 10)
+  expect_no_wrong_bit(code, block, receive(code, scores).decode(max_rounds: 10))
+}
+
+test "nor do they once they've piled up, and have to be scaled down" (
+  recipe: Recipe,
+  seed: Int,
+  lost: u8,
+  repeats: u8,
+) {
+  code = recipe.code()
+  block = code.encode(random_payload(code, seed))
+  var rng = random.new(seed)
+  weak = clean_scores(block, 1).map(score => if rng.below(300) < lost { 0 } else { score })
+  strong = weak.map(score => if rng.chance(0.5) { score * 127 } else { 0 })
+  var receiver = receive(code, weak)
+  for _ in 0..5 + Int(repeats) { receiver.add(0, strong) }
+
+  outcome = receiver.decode()
+  expect_no_wrong_bit(code, block, outcome)
+
+  // What can be worked out depends only on which bits were heard, so no weak score was dropped.
+  expect outcome == receive(code, weak).decode()
+}
+
+test "nor do they when beliefs saturate, in a block that stays stuck" {
+  code = Code(6, 64, 32, extra_bits: each(1500, 1501))
+  block = code.encode(random_payload(code, 6))
+
+  // Every bit that would tell this block from another is lost, and the rest are in many checks.
+  hidden = each(0, 63)
+  difference = code.encode(List.filled_by(64, at => at == hidden))
+  scores = List.filled_by(block.size, at => {
+    if difference[at] { i8(0) } else if block[at] { -128 } else { 127 }
+  })
+
+  outcome = receive(code, scores).decode(max_rounds: 200)
+  expect_no_wrong_bit(code, block, outcome)
+  expect outcome is :stuck(stuck) and stuck.guess.map(sign => sign == 0) == difference
+}
+
+fn expect_no_wrong_bit(code: Code, block: [Bool], outcome: Outcome) {
   expect_honest(code, outcome)
   match outcome {
     :decoded(decoded) => expect decoded.block == block
