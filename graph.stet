@@ -90,18 +90,18 @@ pub spec fn Graph.is_valid(self, block: [Bool]) -> Bool {
   }
 }
 
-// Says that no two checks share two bits, in terms of the edges. A layer can meet a column at only
-// one shift, and two layers that meet in two columns have to pair up their lanes differently in
-// each.
+// Says that no two checks share two bits, in terms of the edges. A layer can meet a column only
+// once, and two layers that meet in two columns have to pair up their lanes differently in each.
 pub spec fn has_no_squares(layers: [Layer], width: Width) -> Bool {
-  (every layer in layers {
-    every one in layer.edges {
-      every other in layer.edges { one.column != other.column or one.shift == other.shift }
-    }
-  })
-    and every a, upper in layers {
-      every b, lower in layers { a == b or are_apart(upper.edges, lower.edges, width) }
-    }
+  (every layer in layers { has_no_repeats(layer.edges) }) and every a, upper in layers {
+    every b, lower in layers { a == b or are_apart(upper.edges, lower.edges, width) }
+  }
+}
+
+pub spec fn has_no_repeats(edges: [Edge]) -> Bool {
+  every a, one in edges {
+    every b, other in edges { a == b or one.column != other.column }
+  }
 }
 
 pub spec fn are_apart(upper: [Edge], lower: [Edge], width: Width) -> Bool {

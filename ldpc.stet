@@ -4,7 +4,7 @@ pub module
 
 import ./build
 import ./encode
-import ./graph { Graph, has_no_squares, share_one_bit, valid_if_all_hold }
+import ./graph { Graph, covers_once, has_no_squares, share_one_bit, valid_if_all_hold }
 import ./guess
 import ./min_sum
 
@@ -110,6 +110,13 @@ pub proof fn checks_share_one_bit(code: Code, first: Int, second: Int, left: Int
   claim first == second or left == right
 
   share_one_bit(code.graph.value, first, second, left, right)
+}
+
+// No check lists a bit twice, which would cancel it out.
+pub proof fn check_lists_bit_once(code: Code, check: Int, bit: Int) {
+  claim code.covered(check).count(each => each == bit) <= 1
+
+  covers_once(code.graph.value, check, bit)
 }
 
 pub type Outcome = decoded(Decoded) | stuck(Stuck)

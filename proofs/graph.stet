@@ -43,6 +43,28 @@ pub proof fn share_one_bit(graph: Graph, first: Int, second: Int, left: Int, rig
   }
 }
 
+// A check's edges are to different columns, so its bits are all different.
+pub proof fn covers_once(graph: Graph, check: Int, bit: Int) {
+  require has_no_squares(graph.layers, graph.width)
+  claim graph.covered(check).count(each => each == bit) <= 1
+
+  if not 0 <= check < graph.check_count { return }
+  reaches_once(graph, graph.layers[check / graph.width].edges, check % graph.width, bit)
+}
+
+proof fn reaches_once(graph: Graph, edges: [Edge], lane: Lane, bit: Int) {
+  require has_no_repeats(edges)
+  claim graph.covered_by(edges, lane).count(each => each == bit)
+    <= Int(any edge in edges { edge.column == (bit + graph.padding()) / graph.width })
+
+  last = edges.last() else return
+  rest = edges[..edges.size - 1]
+  reaches_once(graph, rest, lane, bit)
+  prove edges == rest + [last]
+  prove (graph.place(last.column, (lane + last.shift) % lanes) + graph.padding()) / graph.width
+    == last.column
+}
+
 spec fn Graph.reached(self, check: Int, edge: Edge) -> Int {
   @place(edge.column, (check % @width + edge.shift) % lanes)
 }
