@@ -19,6 +19,13 @@ pub type Draft {
         and @columns[edge.column].has(Link { layer: at, shift: edge.shift })
     }
   }
+  claim every column, links in @columns {
+    every link in links {
+      link.layer < @layers.size
+        and link.shift < @width
+        and @layers[link.layer].edges.has(Edge { column, shift: link.shift })
+    }
+  }
 
 pub fn Draft.new(width: Width) -> Draft { Draft { width } }
 
@@ -30,7 +37,22 @@ pub fn Draft.add_columns(edit self, count: Size) { @columns.grow_by(count, []) }
 // false if no shift is allowed.
 pub fn Draft.connect(edit self, layer: Size, column: Size, wanted: Lane) -> Bool {
   require column < @columns.size
+  claim @width == old @width and @columns.size == old @columns.size
+  claim @layers.size == old @layers.size and layer < @layers.size
+  claim if not result { identical(self, old self) }
+  claim if result {
+    @layers[layer].edges.last() is some(added)
+      and added.column == column
+      and adds_edge(old @layers, @layers, layer, added)
+  }
 
+  // An edge is never refused or moved without cause.
+  spec asked = Edge { column, shift: wanted % (old @width) }
+  claim if (old self).fits(layer, asked) {
+    result and adds_edge(old @layers, @layers, layer, asked)
+  }
+
+  proof fitting_edge_is_free(self, layer, asked)
   shift = @free_shift(layer, column, wanted) else return false
   proof stays_square_free(self, layer, Edge { column, shift })
   @layers[layer].edges.push(Edge { column, shift })
@@ -38,19 +60,38 @@ pub fn Draft.connect(edit self, layer: Size, column: Size, wanted: Lane) -> Bool
   true
 }
 
+pub spec fn adds_edge(before: [Layer], after: [Layer], layer: Int, added: Edge) -> Bool {
+  after.size == before.size and every at in 0..before.size {
+    after[at].parity == before[at].parity
+      and after[at].edges == if at == layer { before[at].edges + [added] } else { before[at].edges }
+  }
+}
+
+// Says that a new edge would be the layer's first to its column, and would make no square.
+pub spec fn Draft.fits(self, layer: Int, added: Edge) -> Bool {
+  0 <= layer < @layers.size and every edge in @layers[layer].edges {
+    edge.column != added.column and every other in @layers {
+      every near in other.edges {
+        every far in other.edges { not is_square(added, edge, near, far, @width) }
+      }
+    }
+  }
+}
+
 // A shift is ruled out if a check of this layer can already reach the bit in three steps: to
 // another of its bits, to another check on that bit, and from there to the column.
 fn Draft.free_shift(self, layer: Size, column: Size, wanted: Lane) -> Lane? {
   require column < @columns.size
-  claim if result is some(shift) {
-    shift < @width and layer < @layers.size and every edge in @layers[layer].edges {
-      edge.column != column and @avoids(edge, @columns[column], shift)
-    }
-  }
+  claim if result is some(shift) { shift < @width and @is_free(layer, column, shift) }
+
+  spec asked = wanted % @width
+  spec is_free = @is_free(layer, column, asked)
+  claim if is_free { result == asked }
 
   var is_taken = [false; 32]
   edges = @layers[layer].edges
   for done, edge in edges {
+    invariant if is_free { not is_taken[asked] }
     invariant every earlier in edges[..done] {
       earlier.column != column and every shift in 0..@width {
         is_taken[shift] or @avoids(earlier, @columns[column], shift)
@@ -63,11 +104,13 @@ fn Draft.free_shift(self, layer: Size, column: Size, wanted: Lane) -> Lane? {
     // millions.
     spec before = is_taken
     for nears, near in @columns[column] {
+      invariant if is_free { not is_taken[asked] }
       invariant every shift in 0..@width {
         is_taken[shift] or (not before[shift] and @avoids(edge, @columns[column][..nears], shift))
       }
 
       for fars, far in @columns[edge.column] {
+        invariant if is_free { not is_taken[asked] }
         invariant every other in @columns[edge.column][..fars] {
           other.layer != near.layer or is_taken[closing_shift(edge, other, near, @width)]
         }
@@ -78,6 +121,8 @@ fn Draft.free_shift(self, layer: Size, column: Size, wanted: Lane) -> Lane? {
   }
 
   for step in 0..@width {
+    invariant step == 0 or not is_free
+
     shift = (wanted + step) % @width
     if not is_taken[shift] { return shift }
   }
@@ -88,6 +133,12 @@ fn Draft.free_shift(self, layer: Size, column: Size, wanted: Lane) -> Lane? {
 // Returns the shift that would make a square with these three edges.
 fn closing_shift(edge: Edge, far: Link, near: Link, width: Width) -> Lane {
   (lanes + edge.shift - far.shift + near.shift) % width
+}
+
+spec fn Draft.is_free(self, layer: Size, column: Size, shift: Int) -> Bool {
+  layer < @layers.size and column < @columns.size and every edge in @layers[layer].edges {
+    edge.column != column and @avoids(edge, @columns[column], shift)
+  }
 }
 
 // Says that `shift` closes no square through `edge` and one of the `nears`.

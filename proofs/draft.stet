@@ -1,4 +1,4 @@
-// Shows that an edge which `free_shift` allows makes no square.
+// Shows that an edge which `free_shift` allows makes no square, and that it allows all such edges.
 
 part of draft
 
@@ -48,12 +48,30 @@ proof fn stays_apart(draft: Draft, layer: Size, added: Edge, other: Size) {
 
 proof fn closes_square(added: Edge, edge: Edge, near: Edge, far: Edge, layer: Size, width: Width) {
   require added.shift < width
-  claim if is_square(added, edge, near, far, width) {
-    added.shift == closing_shift(
-      edge,
-      Link { layer, shift: far.shift },
-      Link { layer, shift: near.shift },
-      width,
-    )
+
+  spec closing =
+    closing_shift(edge, Link { layer, shift: far.shift }, Link { layer, shift: near.shift }, width)
+  claim is_square(added, edge, near, far, width)
+    == (added.column == near.column
+      and edge.column == far.column
+      and added.column != edge.column
+      and added.shift == closing)
+}
+
+proof fn fitting_edge_is_free(draft: Draft, layer: Size, added: Edge) {
+  require added.column < draft.columns.size, added.shift < draft.width
+  claim if draft.fits(layer, added) { draft.is_free(layer, added.column, added.shift) }
+
+  if not draft.fits(layer, added) { return }
+  prove every edge in draft.layers[layer].edges {
+    every near in draft.columns[added.column] {
+      every far in draft.columns[edge.column] {
+        far.layer != near.layer or added.shift != closing_shift(edge, far, near, draft.width)
+      }
+    }
+  } by {
+    near_edge = Edge { column: added.column, shift: near.shift }
+    far_edge = Edge { column: edge.column, shift: far.shift }
+    closes_square(added, edge, near_edge, far_edge, near.layer, draft.width)
   }
 }
