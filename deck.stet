@@ -5,6 +5,10 @@ pub type Deck { cards: List<Size>, pile: List<Size> = [] }
 
 pub fn Deck.new(take cards: List<Size>) -> Deck { Deck { cards } }
 
+pub spec fn Deck.is_below(self, end: Int) -> Bool {
+  (every card in @cards { card < end }) and every card in @pile { card < end }
+}
+
 // Returns the numbers in `from..to`.
 pub fn numbers(from: Size, to: Size) -> List<Size> {
   require from <= to

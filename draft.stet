@@ -37,8 +37,7 @@ pub fn Draft.add_columns(edit self, count: Size) { @columns.grow_by(count, []) }
 // false if no shift is allowed.
 pub fn Draft.connect(edit self, layer: Size, column: Size, wanted: Lane) -> Bool {
   require column < @columns.size
-  claim @width == old @width and @columns.size == old @columns.size
-  claim @layers.size == old @layers.size and layer < @layers.size
+  claim @has_shape_of(old self) and layer < @layers.size
   claim if not result { identical(self, old self) }
   claim if result {
     @layers[layer].edges.last() is some(added)
@@ -58,6 +57,33 @@ pub fn Draft.connect(edit self, layer: Size, column: Size, wanted: Lane) -> Bool
   @layers[layer].edges.push(Edge { column, shift })
   @columns[column].push(Link { layer, shift })
   true
+}
+
+// Adds an edge that's known to fit.
+pub fn Draft.join(edit self, layer: Size, column: Size, shift: Lane) {
+  proved require column < @columns.size and @fits(layer, Edge { column, shift: shift % @width })
+  claim @has_shape_of(old self)
+  claim adds_edge(old @layers, @layers, layer, Edge { column, shift: shift % @width })
+  claim never panics
+
+  if not @connect(layer, column, shift) { never }
+}
+
+// Says that two drafts differ only in their edges.
+pub spec fn Draft.has_shape_of(self, other: Draft) -> Bool {
+  @width == other.width
+    and @columns.size == other.columns.size
+    and @layers.size == other.layers.size
+    and every at, layer in @layers { layer.parity == other.layers[at].parity }
+}
+
+// Says that one layer has gained an edge to the column.
+pub spec fn Draft.gains_edge(self, before: Draft, column: Size) -> Bool {
+  @has_shape_of(before) and any at in 0..@layers.size {
+    @layers[at].edges.last() is some(added)
+      and added.column == column
+      and adds_edge(before.layers, @layers, at, added)
+  }
 }
 
 pub spec fn adds_edge(before: [Layer], after: [Layer], layer: Int, added: Edge) -> Bool {

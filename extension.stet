@@ -4,7 +4,8 @@
 import random { Rng }
 import ./deck { Deck, numbers }
 import ./draft { Draft }
-import ./graph { lanes }
+import ./graph { Edge, lanes }
+import ./layout { edges_from, is_extension }
 
 // Past this much parity for each bit of payload, new checks gain little over repeating the core,
 // and free edges grow slow to find.
@@ -23,11 +24,26 @@ pub fn extend(
   payload_columns: Size,
   check_count: Size,
 ) {
+  spec core = (old draft).layers
+  proved require draft.columns.size == payload_columns + draft.layers.size
+  proved require 0 < draft.layers.size <= check_count.ceil_div(draft.width)
+  claim draft.width == (old draft).width and draft.layers.size == check_count.ceil_div(draft.width)
+  claim every at, layer in core { draft.layers[at] == layer }
+  claim is_extension(draft.layers, core.size, payload_columns)
+
   core_columns = draft.columns.size
   var heavy = Deck(numbers(first_heavy, payload_columns))
   var others = Deck(numbers(0, first_heavy) + numbers(payload_columns, core_columns))
   var all = Deck(numbers(0, core_columns))
   for layer in draft.layers.size..check_count.ceil_div(draft.width) {
+    invariant draft.width == (old draft).width
+    invariant draft.layers.size == layer and draft.columns.size == payload_columns + layer
+    invariant every at, each in core { draft.layers[at] == each }
+    invariant is_extension(draft.layers, core.size, payload_columns)
+    invariant heavy.is_below(core_columns)
+      and others.is_below(core_columns)
+      and all.is_below(core_columns)
+
     parity = payload_columns + layer
     draft.add_columns(1)
     draft.add_layer(parity)
@@ -40,14 +56,43 @@ pub fn extend(
       deal_edges(edit draft, edit rng, edit all, layer, 10)
     }
 
-    if not draft.connect(layer, parity, 0) { panic("a new column can join any layer") }
+    prove edges_from(draft.layers[layer].edges, core_columns).size == 0
+    prove every each in draft.layers {
+      every edge in each.edges { edge.column < parity }
+    }
+
+    draft.join(layer, parity, 0)
   }
 }
 
 // Joins a layer to `tenths / 10` columns, rounded at random, or to as many as it can.
 fn deal_edges(edit draft: Draft, edit rng: Rng, edit deck: Deck, layer: Size, tenths: Int) {
+  proved require layer < draft.layers.size
+  claim every end: Size {
+    if (old deck).is_below(end) {
+      deck.is_below(end) and gains_below(old draft, draft, layer, end)
+    }
+  }
+
   for _ in 0..min((tenths + rng.below(10)) / 10, most_of_a_kind) {
+    invariant every end: Size {
+      if (old deck).is_below(end) {
+        deck.is_below(end) and gains_below(old draft, draft, layer, end)
+      }
+    }
+
     shift = rng.below(lanes)
     if not deck.deal(edit rng, column => draft.connect(layer, column, shift)) { return }
+  }
+}
+
+// Says that only one layer has changed, and only in the columns below `end`.
+spec fn gains_below(before: Draft, after: Draft, layer: Size, end: Int) -> Bool {
+  after.has_shape_of(before) and every at, each in after.layers {
+    if at == layer {
+      edges_from(each.edges, end) == edges_from(before.layers[at].edges, end)
+    } else {
+      each == before.layers[at]
+    }
   }
 }

@@ -6,6 +6,7 @@ import ./build
 import ./encode
 import ./graph { Graph, covers_once, has_no_squares, share_one_bit, valid_if_all_hold }
 import ./guess
+import ./layout
 import ./min_sum
 
 // How sure a receiver is of a bit. A positive score says that it's 0, a negative one that it's 1,
@@ -40,7 +41,7 @@ OutsideBlock is Shown {
 
 // A set of parity checks. It never changes, and copies of it share their memory.
 pub type Code { graph: Frozen<Graph> }
-  claim has_no_squares(@graph.layers, @graph.width)
+  claim has_no_squares(@graph.layers, @graph.width) and layout.is_laid_out(@graph.value)
 
 // Builds a code. The same seed and sizes always give the same one.
 //
