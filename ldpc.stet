@@ -120,6 +120,33 @@ pub proof fn check_lists_bit_once(code: Code, check: Int, bit: Int) {
   covers_once(code.graph.value, check, bit)
 }
 
+// Every check covers something.
+pub proof fn no_check_is_empty(code: Code, check: Size) {
+  require check < code.check_count()
+  claim code.covered(check).size > 0
+
+  layout.covers_some_bit(code.graph.value, check)
+}
+
+// Every bit is in some check, and each bit of the payload is in at least two.
+pub proof fn every_bit_is_checked(code: Code, bit: Size) {
+  require bit < code.block_bits()
+  claim any check in 0..code.check_count() { code.covered(check).has(bit) }
+  claim if bit < code.payload_bits() {
+    any first in 0..code.check_count() {
+      any second in 0..code.check_count() {
+        first != second and code.covered(first).has(bit) and code.covered(second).has(bit)
+      }
+    }
+  }
+
+  if bit < code.payload_bits() {
+    layout.payload_is_checked(code.graph.value, bit)
+  } else {
+    layout.parity_is_checked(code.graph.value, bit)
+  }
+}
+
 pub type Outcome = decoded(Decoded) | stuck(Stuck)
 
 // Every check holds for `block`, which begins with `payload`. It's complete, even if some of it was

@@ -29,3 +29,99 @@ pub proof fn stays_covered(
   require keeps_parity(before, after, count, hub), covers_twice(before, count, from, to)
   claim covers_twice(after, count, from, to)
 }
+
+// A check always covers a bit of parity.
+pub proof fn covers_some_bit(graph: Graph, check: Size) {
+  require is_laid_out(graph), check < graph.check_count
+  claim graph.covered(check).size > 0
+
+  at = check / graph.width
+  hub = graph.payload_columns()
+  edges = graph.layers[at].edges
+  to_parity = edges_from(edges, if at < graph.core_layers { hub } else { hub + graph.core_layers })
+  prove to_parity.size > 0
+  edge = to_parity[0]
+  prove edges.has(edge)
+  bit = graph.place(edge.column, (check % graph.width + edge.shift) % lanes)
+  prove 0 <= bit < graph.block_bits()
+  prove graph.covered(check).has(bit)
+}
+
+// Returns the check by which a layer covers a bit.
+spec fn check_on(graph: Graph, at: Int, bit: Size) -> Int {
+  column = (bit + graph.padding()) / graph.width
+  layer = graph.layers.get(at) else return 0
+  edge = layer.edges.first_where(edge => edge.column == column) else return 0
+  at * graph.width + (bit + graph.padding() + lanes - edge.shift) % graph.width
+}
+
+proof fn layer_covers(graph: Graph, at: Int, bit: Size) {
+  require is_laid_out(graph), bit < graph.block_bits(), at < graph.core_layers
+  require meets(graph.layers, at, (bit + graph.padding()) / graph.width)
+
+  spec check = check_on(graph, at, bit)
+  claim 0 <= check < graph.check_count
+    and check / graph.width == at
+    and graph.covered(check).has(bit)
+
+  column = (bit + graph.padding()) / graph.width
+  edge = graph.layers[at].edges.first_where(edge => edge.column == column) else return
+  prove check / graph.width == at
+  prove graph.place(edge.column, (check % graph.width + edge.shift) % lanes) == bit by {
+    cases graph.width
+  }
+}
+
+pub proof fn payload_is_checked(graph: Graph, bit: Size) {
+  require is_laid_out(graph), bit < graph.payload_bits
+  claim any first in 0..graph.check_count {
+    any second in 0..graph.check_count {
+      first != second and graph.covered(first).has(bit) and graph.covered(second).has(bit)
+    }
+  }
+
+  column = (bit + graph.padding()) / graph.width
+  prove is_in_two(graph.layers, graph.core_layers, column)
+  core_covers(graph, bit)
+}
+
+pub proof fn parity_is_checked(graph: Graph, bit: Size) {
+  require is_laid_out(graph), graph.payload_bits <= bit < graph.block_bits()
+  claim any check in 0..graph.check_count { graph.covered(check).has(bit) }
+
+  column = (bit + graph.padding()) / graph.width
+  hub = graph.payload_columns()
+  count = graph.core_layers
+  if column < hub + count {
+    prove every at in 0..count {
+      every edge in chain_edges(graph.layers, count, hub, graph.width, at) {
+        meets(graph.layers, at, edge.column)
+      }
+    }
+
+    prove meets(graph.layers, 0, hub)
+    prove every at in 0..count - 1 { meets(graph.layers, at, link(graph.layers, at)) }
+    prove column == hub or is_link(graph.layers, count, column)
+    core_covers(graph, bit)
+  } else {
+    check = bit - graph.payload_bits
+    edges = graph.layers[check / graph.width].edges
+    edge = edges_from(edges, hub + count)[0]
+    prove edges.has(edge)
+    prove graph.place(edge.column, (check % graph.width + edge.shift) % lanes) == bit
+    prove graph.covered(check).has(bit)
+  }
+}
+
+proof fn core_covers(graph: Graph, bit: Size) {
+  require is_laid_out(graph), bit < graph.block_bits()
+  claim every at in 0..graph.core_layers {
+    if meets(graph.layers, at, (bit + graph.padding()) / graph.width) {
+      0 <= check_on(graph, at, bit) < graph.check_count
+        and check_on(graph, at, bit) / graph.width == at
+        and graph.covered(check_on(graph, at, bit)).has(bit)
+    }
+  } by {
+    layer_covers(graph, at, bit)
+  }
+}
