@@ -1,39 +1,76 @@
 // Works out a payload's parity, in time that's linear in the size of the block.
 
-import ./graph { Graph }
-import ./guess
-import ./packed
+part proofs/encode
 
-// A bad block would only be noticed at the far end, so each one is checked before it's returned.
+import ./graph { Edge, Graph, Lane, Layer }
+import ./layout { chain_edges, edges_from, is_laid_out, link }
+import ./packed { is_even, ones_in, repeats }
+
 pub fn encode(graph: Graph, payload: [Bool]) -> List<Bool> {
   require payload.size == graph.payload_bits
+  proved require is_laid_out(graph)
   claim graph.is_valid(result) and result[..payload.size] == payload
+  claim never panics
 
-  block = solve(graph, payload)
-  scores = signs_of(block)
-  if block[..payload.size] != payload or not guess.meets_every_check(graph, scores) {
-    panic("the parity is laid out as build.stet says")
-  }
+  var words = packed.pack(graph, payload, bit => bit)
+  spec given = words
+  proof starts_with_no_parity(graph, payload, given)
+  words[graph.payload_columns()] = hub_word(graph, words)
+  fill_in_parity(graph, edit words)
+  proof last_core_layer_follows(graph, given, words)
 
+  block = packed.unpack(graph, words)
+  proof unpacks_to_valid(graph, payload, given, words, block)
   block
 }
 
-simd fn signs_of(block: [Bool]) -> List<i8> {
-  block.map(bit => if bit { i8(-1) } else { 1 })
-}
+// When the core's layers are added up, all of their parity cancels except for the hub.
+fn hub_word(graph: Graph, words: [u32]) -> u32 {
+  proved require is_laid_out(graph) and is_packed(graph, words)
+  claim is_sum_of_core(graph, words, result) and repeats(result, graph.width)
+  claim never panics
 
-fn solve(graph: Graph, payload: [Bool]) -> List<Bool> {
-  var words = packed.pack(graph, payload, bit => bit)
-
-  // When the core's layers are added up, all of their parity cancels except for the hub.
+  proof layout.edges_are_inside(graph)
   var hub: u32 = 0
-  for layer in graph.layers[..graph.core_layers] { hub ^= packed.odd_lanes(layer, words) }
-  words[graph.payload_columns()] = hub
+  for at, layer in graph.layers[..graph.core_layers] {
+    invariant repeats(hub, graph.width)
+    invariant every lane in 0..32 {
+      has_bit32(hub, lane) == (ones_in_first(graph.layers, at, words, lane) % 2 == 1)
+    }
 
-  // Each layer in turn then has just one column that's unknown, and still 0.
-  for layer in graph.layers {
-    if layer.parity is some(column) { words[column] = packed.odd_lanes(layer, words) }
+    odd = packed.odd_lanes(layer, words)
+    proof odd_lanes_repeat(graph, layer.edges, words, odd)
+    hub ^= odd
   }
 
-  packed.unpack(graph, words)
+  hub
+}
+
+// Once the hub is known, each layer in turn has just one column that's unknown, and still 0.
+fn fill_in_parity(graph: Graph, edit words: [u32]) {
+  spec hub = graph.payload_columns()
+  proved require is_laid_out(graph) and is_packed(graph, words)
+  proved require every column, word in words { column <= hub or word == 0 }
+  claim is_packed(graph, words) and every column in 0..=hub { words[column] == (old words)[column] }
+  claim every layer in graph.layers { layer.parity is none or is_even(layer.edges, words) }
+  claim never panics
+
+  proof layout.edges_are_inside(graph)
+  proof layout.parity_comes_in_order(graph)
+  for done, layer in graph.layers {
+    invariant is_packed(graph, words)
+    invariant every column in 0..=hub { words[column] == (old words)[column] }
+    invariant every at, each in graph.layers {
+      if each.parity is some(column) {
+        if at < done { is_even(each.edges, words) } else { words[column] == 0 }
+      }
+    }
+
+    column = layer.parity else continue
+    odd = packed.odd_lanes(layer, words)
+    proof odd_lanes_repeat(graph, layer.edges, words, odd)
+    spec before = words
+    words[column] = odd
+    proof evens_one_more(graph, done, column, before, words)
+  }
 }

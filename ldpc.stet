@@ -94,6 +94,8 @@ pub fn Code.bits_in(self, check: Size) -> List<Int> {
 pub fn Code.encode(self, payload: [Bool]) -> List<Bool> fails WrongPayloadSize {
   claim succeeds == (payload.size == @payload_bits())
   claim if succeeds { @is_valid(result) and result[..payload.size] == payload }
+  claim never panics
+  claim terminates
 
   expected = @payload_bits()
   if payload.size != expected { fail WrongPayloadSize { bits: payload.size, expected } }

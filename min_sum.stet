@@ -219,6 +219,8 @@ simd fn read_guess(beliefs: Beliefs, edit guess: Guess) {
 }
 
 simd fn signs_of(graph: Graph, guess: Guess) -> List<i8> {
+  proved require guess.ones.size == graph.column_count() and guess.unknown.size == guess.ones.size
+
   ones = packed.unpack(graph, guess.ones)
   unknown = packed.unpack(graph, guess.unknown)
   List.filled_by(ones.size, at => if unknown[at] { i8(0) } else if ones[at] { -1 } else { 1 })

@@ -7,6 +7,7 @@ import ./graph { Edge, Graph, Layer, Width, lanes }
 // Returns a word for each column, whose bits say which values pass the test. The values may be
 // just the start of a block. Padding and anything past their end is 0.
 pub simd fn pack<T>(graph: Graph, values: [T], test: fn(T) -> Bool) -> List<u32> {
+  claim result.size == graph.column_count()
   claim every column, word in result {
     every lane in 0..32 {
       has_bit32(word, lane)
@@ -48,10 +49,21 @@ inline fn repeated(word: u32, width: Width) -> u32 {
 
 // Returns the block that the words hold.
 pub simd fn unpack(graph: Graph, words: [u32]) -> List<Bool> {
+  proved require words.size == graph.column_count()
+  claim unpacks_to(graph, words, result)
+
   var bits = List.filled(graph.block_bits(), false)
   padding = graph.padding()
   for column, word in words {
+    invariant every at, bit in bits {
+      at >= column * graph.width - padding or bit == bit_of(graph, words, at)
+    }
+
     start = column * graph.width - padding
+    prove every at in start..start + graph.width {
+      bit_of(graph, words, at) == has_bit32(word, at - start)
+    }
+
     if 0 <= start <= bits.size - lanes {
       // A narrow column writes too much, but the columns after it write over that.
       for lane in 0..lanes { bits[start + lane] = (word >> lane) & 1 == 1 }
@@ -106,4 +118,22 @@ pub fn touched_lanes(layer: Layer, words: [u32]) -> u32 {
 // Counts the words' bits that the check in one lane covers.
 pub spec fn ones_in(edges: [Edge], words: [u32], lane: Int) -> Int {
   edges.count(edge => has_bit32(words.get(edge.column) else 0, (lane + edge.shift) % 32))
+}
+
+// Says that every lane covers an even number of the words' bits.
+pub spec fn is_even(edges: [Edge], words: [u32]) -> Bool {
+  every lane in 0..32 { ones_in(edges, words, lane) % 2 == 0 }
+}
+
+pub spec fn repeats(word: u32, width: Width) -> Bool {
+  every lane in 0..32 { has_bit32(word, lane) == has_bit32(word, lane % width) }
+}
+
+pub spec fn unpacks_to(graph: Graph, words: [u32], block: [Bool]) -> Bool {
+  block.size == graph.block_bits() and every at, bit in block { bit == bit_of(graph, words, at) }
+}
+
+pub spec fn bit_of(graph: Graph, words: [u32], position: Int) -> Bool {
+  padded = position + graph.padding()
+  has_bit32(words.get(padded / graph.width) else 0, padded % graph.width)
 }

@@ -125,3 +125,71 @@ proof fn core_covers(graph: Graph, bit: Size) {
     layer_covers(graph, at, bit)
   }
 }
+
+// A layer reaches only the core's columns and its own.
+pub proof fn edges_are_inside(graph: Graph) {
+  spec hub = graph.payload_columns()
+  spec core = graph.core_layers
+
+  require is_laid_out(graph)
+
+  claim every at, layer in graph.layers {
+    every edge in layer.edges {
+      edge.column < hub + core or (at >= core and edge.column == hub + at and edge.shift == 0)
+    }
+  } by {
+    prove edge.column < hub + core
+      or edges_from(layer.edges, if at < core { hub } else { hub + core }).has(edge)
+  }
+}
+
+// Only a check that's cut from the last layer reaches what's cut from the last column.
+pub proof fn check_ends_inside(graph: Graph, check: Size) {
+  require is_laid_out(graph), check < graph.check_count
+  claim every edge in graph.layers[check / graph.width].edges {
+    graph.place(edge.column, (check % graph.width + edge.shift) % lanes) < graph.block_bits()
+  }
+
+  edges_are_inside(graph)
+}
+
+// A layer has one edge to its parity, with no shift, and no earlier layer has any.
+pub proof fn parity_comes_in_order(graph: Graph) {
+  require is_laid_out(graph)
+  claim every at, layer in graph.layers {
+    if layer.parity is some(column) { is_first_with(graph, at, column) }
+  } by {
+    if layer.parity is some(column) { parity_is_new(graph, at, column) }
+  }
+}
+
+pub spec fn is_first_with(graph: Graph, at: Size, column: Size) -> Bool {
+  graph.payload_columns() < column < graph.column_count()
+    and at < graph.layers.size
+    and graph.layers[at].edges.filter(edge => edge.column == column) == [Edge { column, shift: 0 }]
+    and every earlier in 0..at {
+      graph.layers[earlier].parity != column
+        and every edge in graph.layers[earlier].edges { edge.column != column }
+    }
+}
+
+proof fn parity_is_new(graph: Graph, at: Size, column: Size) {
+  require is_laid_out(graph), at < graph.layers.size, graph.layers[at].parity == column
+  claim is_first_with(graph, at, column)
+
+  hub = graph.payload_columns()
+  edges = graph.layers[at].edges
+  edges_are_inside(graph)
+  if at < graph.core_layers {
+    prove edges.filter(edge => edge.column == column)
+      == edges_from(edges, hub).filter(edge => edge.column == column)
+    prove every earlier in 0..at {
+      every edge in graph.layers[earlier].edges { edge.column != column }
+    } by {
+      prove edge.column < hub or edges_from(graph.layers[earlier].edges, hub).has(edge)
+    }
+  } else {
+    prove edges.filter(edge => edge.column == column)
+      == edges_from(edges, hub + graph.core_layers).filter(edge => edge.column == column)
+  }
+}
