@@ -9,7 +9,7 @@ part proofs/build
 
 import random { Rng }
 import ./deck { Deck, numbers }
-import ./draft { Draft }
+import ./draft { Draft, second_of_pair_fits }
 import ./extension
 import ./graph { Edge, Graph, Width, has_no_squares, lanes }
 import ./layout { covers_twice, hub_edges, is_chain, is_laid_out, link_edges, meets }
@@ -20,6 +20,9 @@ const least_core_layers = 5
 
 // Wider is faster, but a core with fewer layers than this repairs less.
 const wanted_core_layers = 8
+
+// No list could hold a longer block.
+const most_block_bits = 1 << 48
 
 const widths: List<Width> = [32, 16, 8, 4, 2, 1]
 
@@ -40,11 +43,13 @@ fn light_count(payload_columns: Size) -> Size { payload_columns * 72 / 100 }
 // Returns how many pairs of checks the chain and the hub leave free, in a core of single checks.
 fn free_pairs(checks: Size) -> Int { checks * (checks - 1) / 2 - (checks - 1) - 3 }
 
+spec fn has_room(checks: Int, payload_bits: Int) -> Bool {
+  checks >= 5 and checks * (checks - 3) >= 2 * payload_bits + 4
+}
+
 // Each payload bit needs a pair of checks that no other bit has.
 pub fn least_parity_bits(payload_bits: Size) -> Size {
-  claim every bits: Size {
-    (bits >= result) == (bits >= 5 and bits * (bits - 3) >= 2 * payload_bits + 4)
-  }
+  claim every bits: Size { (bits >= result) == has_room(bits, payload_bits) }
 
   var checks = max(least_core_layers, (2 * payload_bits).isqrt())
   while free_pairs(checks) < payload_bits {
@@ -60,6 +65,7 @@ pub fn least_parity_bits(payload_bits: Size) -> Size {
 fn most_core_bits(payload_bits: Size) -> Size { max(payload_bits, 32) }
 
 pub fn build(seed: Int, payload_bits: Size, parity_bits: Size, extra_bits: Size) -> Graph {
+  require payload_bits + parity_bits + extra_bits <= most_block_bits
   proved require parity_bits >= least_parity_bits(payload_bits)
   claim has_no_squares(result.layers, result.width) and is_laid_out(result)
   claim result.payload_bits == payload_bits and result.check_count == parity_bits + extra_bits
@@ -75,9 +81,10 @@ pub fn build(seed: Int, payload_bits: Size, parity_bits: Size, extra_bits: Size)
 
 // Returns the strongest core that fits.
 fn build_core(edit rng: Rng, payload_bits: Size, core_bits: Size) -> Draft {
-  proved require core_bits >= least_core_layers
+  proved require has_room(core_bits, payload_bits) and payload_bits + core_bits <= most_block_bits
   claim is_core(result, payload_bits) and result.layers.size * result.width <= core_bits
   claim covers_payload(result, payload_bits)
+  claim never panics
 
   usable = widths.filter(width => width == 1 or core_bits / width >= wanted_core_layers)
   for degrees in degree_choices {
@@ -85,7 +92,10 @@ fn build_core(edit rng: Rng, payload_bits: Size, core_bits: Size) -> Draft {
     if deal_payload(edit draft, edit rng, payload_bits, degrees) { return draft }
   }
 
-  for width in usable {
+  prove usable.has(1)
+  for tried, width in usable {
+    invariant not usable[..tried].has(1)
+
     var draft = chain(width, payload_bits, core_bits)
     if pair_payload(edit draft, edit rng, payload_bits) { return draft }
   }
@@ -99,6 +109,10 @@ spec fn is_core(draft: Draft, payload_bits: Size) -> Bool {
     and is_chain(draft.layers, draft.layers.size, hub, draft.width)
 }
 
+spec fn is_bare_core(draft: Draft, payload_bits: Size) -> Bool {
+  is_core(draft, payload_bits) and draft.has_no_edges_in(0, payload_bits.ceil_div(draft.width))
+}
+
 spec fn covers_payload(draft: Draft, payload_bits: Size) -> Bool {
   covers_twice(draft.layers, draft.layers.size, 0, payload_bits.ceil_div(draft.width))
 }
@@ -106,8 +120,10 @@ spec fn covers_payload(draft: Draft, payload_bits: Size) -> Bool {
 // Returns a core whose parity is connected, and whose payload isn't yet.
 fn chain(width: Width, payload_bits: Size, core_bits: Size) -> Draft {
   proved require core_bits / width >= least_core_layers
+  proved require payload_bits + core_bits <= most_block_bits
   claim result.width == width and result.layers.size == core_bits / width
-  claim is_core(result, payload_bits)
+  claim is_bare_core(result, payload_bits)
+  claim never panics
 
   layer_count = core_bits / width
   hub = payload_bits.ceil_div(width)
@@ -243,12 +259,12 @@ fn deal_payload(edit draft: Draft, edit rng: Rng, payload_bits: Size, degrees: D
   // The heavy columns are the hardest to fit, so they go first.
   for column in reverse 0..columns {
     invariant draft.has_shape_of(old draft) and is_core(draft, payload_bits)
-    invariant covers_twice(draft.layers, count, column, columns)
+    invariant covers_twice(draft.layers, count, column, columns) and deck.is_below(count)
 
     degree = if column < light_columns { degrees.light } else { degrees.heavy }
     for done in 0..degree {
       invariant draft.has_shape_of(old draft) and is_core(draft, payload_bits)
-      invariant covers_twice(draft.layers, count, column + 1, columns)
+      invariant covers_twice(draft.layers, count, column + 1, columns) and deck.is_below(count)
       invariant done < 1 or any at in 0..count { meets(draft.layers, at, column) }
       invariant done < 2 or layout.is_in_two(draft.layers, count, column)
 
@@ -270,7 +286,10 @@ fn deal_edge(
   column: Size,
   columns: Size,
 ) -> Bool {
+  proved require column < columns <= draft.columns.size and deck.is_below(draft.layers.size)
   claim if result { draft.gains_edge(old draft, column) } else { identical(draft, old draft) }
+  claim deck.is_below(draft.layers.size)
+  claim never panics
 
   start = rng.below(lanes)
   deck.deal(edit rng, layer => {
@@ -281,24 +300,30 @@ fn deal_edge(
 // Puts each payload column in two layers, which is the last resort when parity is scarce. It draws
 // from a list of all the free pairs, and so can use every one. Returns false if there are too few.
 fn pair_payload(edit draft: Draft, edit rng: Rng, payload_bits: Size) -> Bool {
-  proved require is_core(draft, payload_bits)
+  proved require is_bare_core(draft, payload_bits)
   claim draft.has_shape_of(old draft) and is_core(draft, payload_bits)
+  claim if has_room(draft.layers.size, payload_bits) { result }
   claim if result { covers_payload(draft, payload_bits) }
 
+  proof chain_leaves_pairs(draft, payload_bits, draft.layers.size)
   var pairs = draft.free_pairs()
   columns = payload_bits.ceil_div(draft.width)
   if pairs.size < columns { return false }
 
   rng.shuffle(edit pairs)
+  prove draft.are_free(pairs)
   for column, (first, second, shift) in pairs[..columns] {
     invariant draft.has_shape_of(old draft) and is_core(draft, payload_bits)
     invariant covers_twice(draft.layers, draft.layers.size, 0, column)
+    invariant draft.has_no_edges_in(column, columns)
+    invariant every at, pair in pairs { at < column or draft.is_unpaired(pair.0, pair.1, pair.2) }
 
     spec before = draft
-    if not draft.connect(first, column, 0) { panic("a new column can join any layer") }
+    draft.join(first, column, 0)
     proof gained_edge(before, draft, payload_bits, column, 0, column)
     spec between = draft
-    if not draft.connect(second, column, shift) { panic("each free pair is used only once") }
+    proof second_of_pair_fits(before, draft, column, pairs[column])
+    draft.join(second, column, shift)
     proof gained_edge(between, draft, payload_bits, column, 0, column)
   }
 

@@ -7,6 +7,9 @@ import ./graph { Edge, Lane, Layer, Width, are_apart, has_no_squares, is_square,
 // An edge, as its column sees it.
 pub data Link { layer: Size, shift: Lane }
 
+// A way for a column to join two layers: the first with no shift, the second, and its shift.
+pub type Pair = (Size, Size, Lane)
+
 pub type Draft {
   pub readonly width: Width,
   pub readonly layers: List<Layer> = [],
@@ -67,6 +70,12 @@ pub fn Draft.join(edit self, layer: Size, column: Size, shift: Lane) {
   claim never panics
 
   if not @connect(layer, column, shift) { never }
+}
+
+pub spec fn Draft.has_no_edges_in(self, from: Int, to: Int) -> Bool {
+  every layer in @layers {
+    every edge in layer.edges { not from <= edge.column < to }
+  }
 }
 
 // Says that two drafts differ only in their edges.
@@ -176,26 +185,99 @@ spec fn Draft.avoids(self, edge: Edge, nears: [Link], shift: Int) -> Bool {
   }
 }
 
-// Returns each way that a new column could join two layers: the first with no shift, the second,
-// and the second's shift.
-pub fn Draft.free_pairs(self) -> List<(Size, Size, Lane)> {
-  var taken = Set<(Size, Size, Int)>()
-  for links in @columns {
-    for first in links {
-      for second in links {
-        taken.add((first.layer, second.layer, (second.shift - first.shift) & (@width - 1)))
-      }
-    }
-  }
+// Returns each way that a new column could join two layers.
+pub fn Draft.free_pairs(self) -> List<Pair> {
+  claim @are_free(result) and result.size >= @unpaired_count(@layers.size)
 
-  var pairs = List<(Size, Size, Lane)>()
+  taken = @taken_pairs()
+  var pairs = List<Pair>()
   for second in 0..@layers.size {
+    invariant @are_free(pairs) and pairs.size >= @unpaired_count(second)
+    invariant every pair in pairs { pair.1 < second }
+
     for first in 0..second {
+      invariant @are_free(pairs)
+        and pairs.size >= @unpaired_count(second) + @unpaired_with(second, first)
+      invariant every pair in pairs { comes_before(pair, first, second, 0) }
+
+      spec found = pairs.size
       for shift in 0..@width {
+        invariant @are_free(pairs)
+          and pairs.size >= found + Int(shift > 0 and @is_unpaired(first, second, 0))
+        invariant every pair in pairs { comes_before(pair, first, second, shift) }
+
         if not taken.has((first, second, shift)) { pairs.push((first, second, shift)) }
       }
     }
   }
 
   pairs
+}
+
+// Returns each way that some column already joins two layers.
+fn Draft.taken_pairs(self) -> Set<Pair> {
+  claim every pair: Pair { result.has(pair) != @is_unpaired(pair.0, pair.1, pair.2) }
+
+  var taken = Set<Pair>()
+  for column, links in @columns {
+    invariant @are_paired(taken)
+    invariant every earlier in 0..column { @has_pairs(taken, @columns[earlier], @columns[earlier]) }
+
+    for firsts, first in links {
+      invariant @are_paired(taken) and @has_pairs(taken, links[..firsts], links)
+      invariant every earlier in 0..column {
+        @has_pairs(taken, @columns[earlier], @columns[earlier])
+      }
+
+      for seconds, second in links {
+        invariant @are_paired(taken) and @has_pairs(taken, links[..firsts], links)
+        invariant every earlier in 0..column {
+          @has_pairs(taken, @columns[earlier], @columns[earlier])
+        }
+
+        invariant @has_pairs(taken, [first], links[..seconds])
+
+        taken.add((first.layer, second.layer, offset(first.shift, second.shift, @width)))
+      }
+    }
+  }
+
+  taken
+}
+
+fn offset(from: Lane, to: Lane, width: Width) -> Lane { (lanes + to - from) % width }
+
+// Says that no column joins two layers at this shift.
+pub spec fn Draft.is_unpaired(self, first: Int, second: Int, shift: Int) -> Bool {
+  if not (0 <= first < @layers.size and 0 <= second < @layers.size) { return true }
+  every upper in @layers[first].edges {
+    every lower in @layers[second].edges {
+      upper.column != lower.column or offset(upper.shift, lower.shift, @width) != shift
+    }
+  }
+}
+
+// Says that the pairs are all different, and that no column has any of them.
+pub spec fn Draft.are_free(self, pairs: [Pair]) -> Bool {
+  every at, pair in pairs {
+    pair.0 < pair.1 < @layers.size
+      and pair.2 < @width
+      and @is_unpaired(pair.0, pair.1, pair.2)
+      and every earlier in 0..at { pairs[earlier] != pair }
+  }
+}
+
+// Counts the pairs of the first `count` layers that are free at a shift of 0.
+pub spec fn Draft.unpaired_count(self, count: Int) -> Int {
+  if count <= 0 {
+    0
+  } else {
+    @unpaired_count(count - 1) + @unpaired_with(count - 1, count - 1)
+  }
+}
+
+// Counts those that pair one layer with one of the first `count`.
+pub spec fn Draft.unpaired_with(self, second: Int, count: Int) -> Int {
+  if count <= 0 { return 0 }
+  @unpaired_with(second, count - 1) + Int(@is_unpaired(count - 1, second, 0))
 }

@@ -26,10 +26,12 @@ pub fn extend(
 ) {
   spec core = (old draft).layers
   proved require draft.columns.size == payload_columns + draft.layers.size
+  proved require first_heavy <= payload_columns
   proved require 0 < draft.layers.size <= check_count.ceil_div(draft.width)
   claim draft.width == (old draft).width and draft.layers.size == check_count.ceil_div(draft.width)
   claim every at, layer in core { draft.layers[at] == layer }
   claim is_extension(draft.layers, core.size, payload_columns)
+  claim never panics
 
   core_columns = draft.columns.size
   var heavy = Deck(numbers(first_heavy, payload_columns))
@@ -66,8 +68,9 @@ pub fn extend(
 }
 
 // Joins a layer to `tenths / 10` columns, rounded at random, or to as many as it can.
-fn deal_edges(edit draft: Draft, edit rng: Rng, edit deck: Deck, layer: Size, tenths: Int) {
-  proved require layer < draft.layers.size
+fn deal_edges(edit draft: Draft, edit rng: Rng, edit deck: Deck, layer: Size, tenths: Size) {
+  proved require layer < draft.layers.size and deck.is_below(draft.columns.size)
+  claim never panics
   claim every end: Size {
     if (old deck).is_below(end) {
       deck.is_below(end) and gains_below(old draft, draft, layer, end)
@@ -75,6 +78,7 @@ fn deal_edges(edit draft: Draft, edit rng: Rng, edit deck: Deck, layer: Size, te
   }
 
   for _ in 0..min((tenths + rng.below(10)) / 10, most_of_a_kind) {
+    invariant deck.is_below(draft.columns.size)
     invariant every end: Size {
       if (old deck).is_below(end) {
         deck.is_below(end) and gains_below(old draft, draft, layer, end)

@@ -2,6 +2,18 @@
 
 import ./ldpc { Code, Outcome, Receiver, Score }
 
+// Sizes are either refused or built, whatever the seed. No list could hold a block beyond 2^48
+// bits.
+pub fn can_build(seed: Int, payload_bits: Size, parity_bits: Size, extra_bits: Size) -> Bool {
+  require payload_bits + parity_bits + extra_bits <= 1 << 48
+  claim result == ldpc.is_enough_parity(payload_bits, parity_bits)
+  claim never panics
+  claim terminates
+
+  _ = Code(seed, payload_bits, parity_bits, extra_bits) catch _ { return false }
+  true
+}
+
 pub type Strength = Score where it > 0
 
 // A complete, undamaged block decodes to its exact payload, however weak each score is, and with

@@ -10,6 +10,9 @@ import ./graph { Lane, lanes }
 // A column with more edges than this is most unlikely to have them all pair up.
 const most_edges_at_risk = 4
 
+// A cycle with more links than this isn't counted.
+const longest_reach = 6
+
 // Returns the shift for a new edge that makes the fewest short cycles with the chain. Of those that
 // tie, it's the first from `start`.
 pub fn best_shift(
@@ -19,8 +22,13 @@ pub fn best_shift(
   payload_columns: Size,
   start: Lane,
 ) -> Lane {
+  proved require layer < draft.layers.size and column < payload_columns <= draft.columns.size
+  claim never panics
+
   // In crowded layers, every shift has a short cycle within a few links.
-  reach = min(6, 32 * draft.layers.size / payload_columns)
+  reach = min(longest_reach, 32 * draft.layers.size / payload_columns)
+
+  // These only rank the shifts, so one that saturated would just be among the worst.
   var costs = [0; lanes]
 
   // A column's own edges can pair up too, at any distance.
@@ -36,7 +44,8 @@ pub fn best_shift(
         if far.layer == neighbor { continue }
         for near in draft.columns[column] {
           distance = (neighbor - layer).abs() + (far.layer - near.layer).abs()
-          costs[(edge.shift - far.shift + near.shift) & (draft.width - 1)] += cost(distance, reach)
+          shift = (edge.shift - far.shift + near.shift) & (draft.width - 1)
+          costs[shift] = costs[shift].saturating_add(cost(distance, reach))
         }
       }
     }
@@ -53,5 +62,7 @@ pub fn best_shift(
 
 // A cycle that's one link shorter is four times as bad.
 fn cost(distance: Int, reach: Int) -> Int {
+  require distance >= 0, 0 <= reach <= longest_reach
+
   if distance > reach { 0 } else { 1 << (2 * (reach - distance)) }
 }

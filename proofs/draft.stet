@@ -75,3 +75,51 @@ proof fn fitting_edge_is_free(draft: Draft, layer: Size, added: Edge) {
     closes_square(added, edge, near_edge, far_edge, near.layer, draft.width)
   }
 }
+
+spec fn comes_before(pair: Pair, first: Int, second: Int, shift: Int) -> Bool {
+  pair.1 < second or (pair.1 == second and (pair.0 < first or (pair.0 == first and pair.2 < shift)))
+}
+
+spec fn Draft.are_paired(self, pairs: Set<Pair>) -> Bool {
+  every pair: Pair {
+    not (pairs.has(pair) and @is_unpaired(pair.0, pair.1, pair.2))
+  }
+}
+
+spec fn Draft.has_pairs(self, pairs: Set<Pair>, firsts: [Link], seconds: [Link]) -> Bool {
+  every first in firsts {
+    every second in seconds {
+      pairs.has((first.layer, second.layer, offset(first.shift, second.shift, @width)))
+    }
+  }
+}
+
+// A column whose only edge is the first of a free pair can be given the second.
+pub proof fn second_of_pair_fits(before: Draft, after: Draft, column: Size, pair: Pair) {
+  require pair.0 < pair.1 < before.layers.size, pair.2 < before.width
+  require before.is_unpaired(pair.0, pair.1, pair.2), before.has_no_edges_in(column, column + 1)
+  require after.width == before.width,
+    adds_edge(before.layers, after.layers, pair.0, Edge { column, shift: 0 })
+  claim after.fits(pair.1, Edge { column, shift: pair.2 })
+
+  prove every lower in before.layers[pair.1].edges {
+    every upper in before.layers[pair.0].edges {
+      not is_square(
+        Edge { column, shift: pair.2 },
+        lower,
+        Edge { column, shift: 0 },
+        upper,
+        before.width,
+      )
+    }
+  } by {
+    closes_square(
+      Edge { column, shift: pair.2 },
+      lower,
+      Edge { column, shift: 0 },
+      upper,
+      0,
+      before.width,
+    )
+  }
+}
