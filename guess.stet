@@ -3,6 +3,7 @@
 part proofs/guess
 
 import ./graph { Edge, Graph, Lane, Layer }
+import ./layout { is_laid_out }
 import ./packed
 
 // A bit is 1, 0 or unknown. The words are laid out as in packed.stet.
@@ -10,7 +11,7 @@ pub data Guess { ones: List<u32>, unknown: List<u32> }
 
 // Takes each bit from the sign of its score.
 fn Guess.of(graph: Graph, scores: [i8]) -> Guess {
-  claim result.stands_for(graph, scores)
+  claim result.stands_for(graph, scores) and result.has_columns(graph.column_count())
 
   Guess {
     ones: packed.pack(graph, scores, score => score < 0),
@@ -33,11 +34,15 @@ pub fn Guess.unmet_lanes(self, layer: Layer) -> u32 {
 // Returns the checks that don't hold for the scores' signs, in order.
 pub fn unmet_checks(graph: Graph, scores: [i8]) -> List<Size> {
   require scores.size == graph.block_bits()
+  proved require is_laid_out(graph)
   claim lists_unmet(graph, scores, result, graph.check_count)
+  claim never panics
 
+  proof layout.edges_are_inside(graph)
   guess = Guess.of(graph, scores)
   var checks = List<Size>()
   for at, layer in graph.layers {
+    prove every edge in layer.edges { edge.column < graph.column_count() }
     unmet = guess.unmet_lanes(layer)
     first = at * graph.width
     end = min(first + graph.width, graph.check_count)
@@ -61,14 +66,18 @@ pub fn unmet_checks(graph: Graph, scores: [i8]) -> List<Size> {
 // Says whether `unmet_checks` would be empty, without the cost of listing them.
 pub fn meets_every_check(graph: Graph, scores: [i8]) -> Bool {
   require scores.size == graph.block_bits()
+  proved require is_laid_out(graph)
   claim result == every check in 0..graph.check_count { graph.holds(check, scores) }
+  claim never panics
 
+  proof layout.edges_are_inside(graph)
   guess = Guess.of(graph, scores)
   for at, layer in graph.layers {
     invariant every check in 0..min(at * graph.width, graph.check_count) {
       graph.holds(check, scores)
     }
 
+    prove every edge in layer.edges { edge.column < graph.column_count() }
     unmet = guess.unmet_lanes(layer)
     first = at * graph.width
     end = min(first + graph.width, graph.check_count)
@@ -92,6 +101,10 @@ pub spec fn lists_unmet(graph: Graph, scores: [i8], checks: [Size], end: Int) ->
   (every check in checks { check < end and not graph.holds(check, scores) })
     and (every check in 0..end { graph.holds(check, scores) or checks.has(check) })
     and every i in 1..checks.size { checks[i - 1] < checks[i] }
+}
+
+pub spec fn Guess.has_columns(self, count: Int) -> Bool {
+  @ones.size == count and @unknown.size == count
 }
 
 spec fn Guess.stands_for(self, graph: Graph, scores: [i8]) -> Bool {

@@ -213,6 +213,10 @@ pub fn Receiver.decode(self, max_rounds: Size = 50) -> Outcome {
     result is :decoded(found) and found.block == heard and found.rounds == 0
   }
 
+  // Those add up the totals and count the edges, which takes over 2^56 of either to overflow.
+  claim never panics except [min_sum.Evidence.of, prelude.Int.abs, min_sum.message_count]
+  claim terminates
+
   as_heard = signs_of(@totals)
   proof valid_if_all_hold(@code.graph.value, as_heard, heard)
   if guess.meets_every_check(@code.graph.value, as_heard) { return decoded(@code, as_heard, 0) }

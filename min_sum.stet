@@ -2,9 +2,12 @@
 // each check tells each of its bits what the others imply, as surely as the least sure of them, and
 // the next layer hears of it at once. This only proposes a guess, which guess.stet then judges.
 
+part proofs/min_sum
+
 import masks
-import ./graph { Graph, Layer, lanes }
+import ./graph { Edge, Graph, Lane, Layer, lanes }
 import ./guess { Guess }
+import ./layout { is_laid_out }
 import ./packed
 
 // The evidence is scaled until its strongest bit is this many bits wide.
@@ -31,8 +34,12 @@ pub data Proposal { signs: List<i8>, rounds: Size }
 // Runs until every check holds, or for `max_rounds`.
 pub fn propose(graph: Graph, totals: [Int], max_rounds: Size) -> Proposal {
   require totals.size == graph.block_bits()
+  proved require is_laid_out(graph)
   claim run_round.calls.size == result.rounds and result.rounds <= max_rounds
+  claim result.signs.size == totals.size
+  claim never panics except [Evidence.of, prelude.Int.abs, message_count]
 
+  proof layout.edges_are_inside(graph)
   scale = Scale.of(totals)
   var beliefs = initial_beliefs(graph, totals, scale)
   var guess = Guess {
@@ -43,10 +50,15 @@ pub fn propose(graph: Graph, totals: [Int], max_rounds: Size) -> Proposal {
   read_guess(beliefs, edit guess)
   heard = heard_lanes(graph, guess)
   active = List.filled_by(heard.size, at => at).filter(at => heard[at] != 0)
-  var messages = List.filled(active.sum(at => graph.layers[at].edges.size), [i16(0); lanes])
+  var messages = List.filled(message_count(graph.layers, active), [i16(0); lanes])
   var rounds = 0
   while rounds < max_rounds
       and active.any(at => guess.unmet_lanes(graph.layers[at]) & heard[at] != 0) {
+    invariant beliefs.columns.size == graph.column_count()
+      and guess.has_columns(graph.column_count())
+    invariant messages.size == first_message(graph.layers, active, active.size)
+      and beliefs.is_whole()
+
     run_round(graph.layers, active, scale.discount, edit beliefs, edit messages)
     read_guess(beliefs, edit guess)
     rounds += 1
@@ -56,9 +68,28 @@ pub fn propose(graph: Graph, totals: [Int], max_rounds: Size) -> Proposal {
   Proposal { signs: signs_of(graph, guess), rounds }
 }
 
+// There's a row of messages for each edge of the active layers.
+pub fn message_count(layers: [Layer], active: [Int]) -> Size {
+  proved require every at in active { 0 <= at < layers.size }
+  claim result == first_message(layers, active, active.size)
+
+  var count: Size = 0
+  for done, at in active {
+    invariant count == first_message(layers, active, done)
+
+    count += layers[at].edges.size
+  }
+
+  count
+}
+
 // Returns the checks of each layer that have something to say. An extension's check has nothing
 // until its own bit of parity is heard, so parity that's held back costs no time in a round.
 fn heard_lanes(graph: Graph, first_guess: Guess) -> List<u32> {
+  proved require first_guess.has_columns(graph.column_count())
+  claim result.size == graph.layers.size
+  claim never panics
+
   List.filled_by(graph.layers.size, at => {
     if at < graph.core_layers { return u32.max_value() }
     ~first_guess.unknown[graph.payload_columns() + at]
@@ -67,7 +98,15 @@ fn heard_lanes(graph: Graph, first_guess: Guess) -> List<u32> {
 
 // Works out each bit of an extension that wasn't heard, from the other bits of its check.
 fn fill_in_unheard(graph: Graph, heard: [u32], edit guess: Guess) {
+  proved require is_laid_out(graph) and heard.size == graph.layers.size
+  proved require guess.has_columns(graph.column_count())
+  claim guess.has_columns(graph.column_count())
+  claim never panics
+
+  proof layout.edges_are_inside(graph)
   for at in graph.core_layers..graph.layers.size {
+    invariant guess.has_columns(graph.column_count())
+
     layer = graph.layers[at]
     column = graph.payload_columns() + at
     guess.ones[column] ^= packed.odd_lanes(layer, guess.ones) & ~heard[at]
@@ -76,30 +115,57 @@ fn fill_in_unheard(graph: Graph, heard: [u32], edit guess: Guess) {
   }
 }
 
-// Totals are shifted `up` or `down`, to make the best use of 16 bits. `discount` is the most that's
-// taken off a message. It's a share of the mean evidence, so the caller's own scale doesn't matter.
-data Scale { up: Int, down: Int, discount: u16 }
+// `magnitudes` is as many bits wide as the strongest total, and `heard` counts those that aren't 0.
+pub data Evidence { magnitudes: Int, sum: Int, heard: Int }
 
-simd fn Scale.of(totals: [Int]) -> Scale {
+pub simd fn Evidence.of(totals: [Int]) -> Evidence {
+  claim result.describes(totals)
+
   var magnitudes = 0, sum = 0, heard = 0
-  for total in totals {
+  for done, total in totals {
+    invariant Evidence { magnitudes, sum, heard }.describes(totals[..done])
+
     magnitudes |= total.abs()
     sum += total.abs()
     heard += Int(total != 0)
   }
 
-  up = max(evidence_width - magnitudes.bit_width(), 0)
-  down = max(magnitudes.bit_width() - evidence_width, 0)
-  mean = ((sum << up) >> down) / max(heard, 1)
+  Evidence { magnitudes, sum, heard }
+}
+
+// Totals are shifted `up` or `down`, to make the best use of 16 bits. `discount` is the most that's
+// taken off a message. It's a share of the mean evidence, so the caller's own scale doesn't matter.
+data Scale { up: Int, down: Int, discount: u16 }
+
+fn Scale.of(totals: [Int]) -> Scale {
+  claim result.fits(0) and every total in totals { result.fits(total) }
+  claim never panics except [Evidence.of, prelude.Int.abs]
+
+  evidence = Evidence.of(totals)
+  width = evidence.magnitudes.bit_width()
+  up = max(evidence_width - width, 0)
+  down = max(width - evidence_width, 0)
+  prove evidence.sum <= evidence.heard * (1 << width)
+  prove (evidence.sum << up) >> down <= evidence.heard * 512 by { cases width }
+  mean = ((evidence.sum << up) >> down) / max(evidence.heard, 1)
   Scale { up, down, discount: u16(mean * 5 / 32) }
 }
 
 // Rounds away from 0, so that weak evidence isn't lost.
 fn Scale.apply(self, total: Int) -> i16 {
+  proved require @fits(total)
+  claim result.sign() == total.sign()
+  claim never panics
+
   i16(total.sign() * (total.abs() << @up).ceil_div(1 << @down))
 }
 
 simd fn initial_beliefs(graph: Graph, totals: [Int], scale: Scale) -> Beliefs {
+  proved require is_laid_out(graph) and totals.size == graph.block_bits()
+  proved require scale.fits(0) and every total in totals { scale.fits(total) }
+  claim result.columns.size == graph.column_count() and result.is_whole()
+  claim never panics
+
   var columns = List<Column>()
   columns.reserve(graph.column_count())
   padding = graph.padding()
@@ -139,8 +205,19 @@ pub simd fn run_round(
   edit beliefs: Beliefs,
   edit messages: [Row],
 ) {
+  proved require beliefs.is_whole() and messages.size == first_message(layers, active, active.size)
+  proved require every at in active { 0 <= at < layers.size }
+  proved require every layer in layers { beliefs.has_columns_of(layer.edges) }
+  claim beliefs.is_whole() and beliefs.columns.size == (old beliefs).columns.size
+  claim never panics
+
   var first = 0
-  for at in active {
+  for done, at in active {
+    invariant beliefs.is_whole() and beliefs.columns.size == (old beliefs).columns.size
+    invariant first == first_message(layers, active, done)
+
+    proof messages_are_in_order(layers, active, done + 1, active.size)
+
     // A long block doesn't fit in the cache, and its columns are read in a random order.
     if layers.size > layers_in_cache and layers.get(at + 2) is some(later) {
       for edge in later.edges { beliefs.columns.prefetch(edge.column) }
@@ -155,6 +232,9 @@ pub simd fn run_round(
 
 inline fn update_layer(layer: Layer, discount: u16, edit beliefs: Beliefs, edit messages: [Row]) {
   require messages.size == layer.edges.size
+  proved require beliefs.is_whole() and beliefs.has_columns_of(layer.edges)
+  claim beliefs.is_whole() and beliefs.columns.size == (old beliefs).columns.size
+  claim never panics
 
   // Each bit tells the check what it believes apart from that check's last message. That's kept in
   // the message's place until the reply is ready.
@@ -211,6 +291,10 @@ inline fn reply_strength(weakest: u16, discount: u16) -> i16 {
 }
 
 simd fn read_guess(beliefs: Beliefs, edit guess: Guess) {
+  proved require beliefs.is_whole() and guess.has_columns(beliefs.columns.size)
+  claim guess.has_columns(beliefs.columns.size)
+  claim never panics
+
   for at, column in beliefs.columns {
     turn = beliefs.turns[at]
     guess.ones[at] = masks.bitmask_x32(lane => column.row[lane] < 0).rotate_left(turn)
@@ -219,7 +303,7 @@ simd fn read_guess(beliefs: Beliefs, edit guess: Guess) {
 }
 
 simd fn signs_of(graph: Graph, guess: Guess) -> List<i8> {
-  proved require guess.ones.size == graph.column_count() and guess.unknown.size == guess.ones.size
+  proved require guess.has_columns(graph.column_count())
 
   ones = packed.unpack(graph, guess.ones)
   unknown = packed.unpack(graph, guess.unknown)

@@ -21,6 +21,8 @@ pub type Strength = Score where it > 0
 pub fn round_trip(code: Code, payload: [Bool], strengths: [Strength], max_rounds: Size) -> Outcome {
   require payload.size == code.payload_bits(), strengths.size == code.block_bits()
   claim succeeds and result is :decoded(found) and found.payload == payload
+  claim never panics
+  claim terminates
 
   block = code.encode(payload)
   var receiver = Receiver(code)
