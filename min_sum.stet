@@ -5,7 +5,7 @@
 part proofs/min_sum
 
 import masks
-import ./graph { Edge, Graph, Lane, Layer, lanes }
+import ./graph { Edge, Graph, Lane, Layer, has_no_repeats, has_no_squares, lanes }
 import ./guess { Guess }
 import ./layout { is_laid_out }
 import ./packed
@@ -34,7 +34,7 @@ pub data Proposal { signs: List<i8>, rounds: Size }
 // Runs until every check holds, or for `max_rounds`.
 pub fn propose(graph: Graph, totals: [Int], max_rounds: Size) -> Proposal {
   require totals.size == graph.block_bits()
-  proved require is_laid_out(graph)
+  proved require is_laid_out(graph) and has_no_squares(graph.layers, graph.width)
   claim run_round.calls.size == result.rounds and result.rounds <= max_rounds
   claim result.signs.size == totals.size
   claim never panics except [Evidence.of, prelude.Int.abs, message_count]
@@ -207,7 +207,10 @@ pub simd fn run_round(
 ) {
   proved require beliefs.is_whole() and messages.size == first_message(layers, active, active.size)
   proved require every at in active { 0 <= at < layers.size }
-  proved require every layer in layers { beliefs.has_columns_of(layer.edges) }
+  proved require every layer in layers {
+    beliefs.has_columns_of(layer.edges) and has_no_repeats(layer.edges)
+  }
+
   claim beliefs.is_whole() and beliefs.columns.size == (old beliefs).columns.size
   claim never panics
 
@@ -233,14 +236,23 @@ pub simd fn run_round(
 inline fn update_layer(layer: Layer, discount: u16, edit beliefs: Beliefs, edit messages: [Row]) {
   require messages.size == layer.edges.size
   proved require beliefs.is_whole() and beliefs.has_columns_of(layer.edges)
-  claim beliefs.is_whole() and beliefs.columns.size == (old beliefs).columns.size
+  proved require has_no_repeats(layer.edges)
+  claim beliefs.is_whole()
+  claim is_update(layer.edges, discount, old beliefs, old messages, beliefs, messages)
   claim never panics
+
+  spec edges = layer.edges
+  spec told_to = told_by_lane(beliefs, edges, messages)
 
   // Each bit tells the check what it believes apart from that check's last message. That's kept in
   // the message's place until the reply is ready.
   var signs = [i16(0); lanes]
   var weakest = [u16.max_value(); lanes], next_weakest = [u16.max_value(); lanes]
   for at, edge in layer.edges {
+    invariant are_summaries(told_to, at, signs, weakest, next_weakest)
+    invariant holds_told(messages, told_to, 0, at)
+    invariant every later in at..edges.size { messages[later] == (old messages)[later] }
+
     offset = (edge.shift - beliefs.turns[edge.column]) & (lanes - 1)
     column = beliefs.columns[edge.column]
     edit message = messages[at]
@@ -249,6 +261,8 @@ inline fn update_layer(layer: Layer, discount: u16, edit beliefs: Beliefs, edit 
       told[lane] = column.row[offset + lane].saturating_sub(message[lane])
     }
 
+    prove every lane in 0..32 { column.row[offset + lane] == beliefs.reached(edge, lane) }
+    proof summaries_grow(told_to, at, signs, weakest, next_weakest, told)
     for lane in 0..lanes {
       strength = told[lane].abs()
       signs[lane] ^= told[lane]
@@ -266,6 +280,12 @@ inline fn update_layer(layer: Layer, discount: u16, edit beliefs: Beliefs, edit 
   }
 
   for at, edge in layer.edges {
+    invariant beliefs.is_whole() and beliefs.differ_only_in(old beliefs, edges[..at])
+    invariant holds_told(messages, told_to, at, edges.size)
+    invariant every done in 0..at {
+      is_answered(told_to, done, discount, messages[done], beliefs, edges[done])
+    }
+
     edit message = messages[at]
     var reply = [i16(0); lanes], belief = [i16(0); lanes]
     for lane in 0..lanes {
@@ -275,18 +295,41 @@ inline fn update_layer(layer: Layer, discount: u16, edit beliefs: Beliefs, edit 
       belief[lane] = told.saturating_add(reply[lane])
     }
 
+    prove every lane in 0..32 { is_reply(told_to[lane], at, discount, reply[lane]) } by {
+      summary_gives_reply(
+        told_to[lane],
+        at,
+        discount,
+        signs[lane],
+        weakest[lane],
+        next_weakest[lane],
+        message[lane],
+      )
+    }
+
     for lane in 0..lanes { message[lane] = reply[lane] }
-    edit column = beliefs.columns[edge.column]
-    for lane in 0..lanes { column.row[lane] = belief[lane] }
-    for lane in 0..lanes { column.row[lanes + lane] = belief[lane] }
-    beliefs.turns[edge.column] = u8(edge.shift)
+    beliefs.set(edge, belief)
   }
+}
+
+// Stores the beliefs in the bits that a layer reaches by an edge, in the order of its checks.
+inline fn Beliefs.set(edit self, edge: Edge, belief: Row) {
+  proved require @is_whole() and edge.column < @columns.size
+  claim @is_whole() and @differ_only_in(old self, [edge])
+  claim every lane in 0..32 { @reached(edge, lane) == belief[lane] }
+
+  edit column = @columns[edge.column]
+  for lane in 0..lanes { column.row[lane] = belief[lane] }
+  for lane in 0..lanes { column.row[lanes + lane] = belief[lane] }
+  @turns[edge.column] = u8(edge.shift)
 }
 
 // The weakest bit overstates how sure a check should be, so a quarter is taken off, which never
 // turns a message into 0. Without the limit on that, a strong message would fade as it passed along
 // the chain of parity, and a few wrong bits there could hold out for ever.
 inline fn reply_strength(weakest: u16, discount: u16) -> i16 {
+  claim result == discounted(weakest, discount)
+
   i16.wrap(min(weakest -% min(weakest >> 2, discount), strongest_message))
 }
 
