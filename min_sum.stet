@@ -2,13 +2,14 @@
 // each check tells each of its bits what the others imply, as surely as the least sure of them, and
 // the next layer hears of it at once. This only proposes a guess, which guess.stet then judges.
 
-part proofs/min_sum
+part proofs/min_sum, proofs/right_scores
 
 import masks
 import ./graph { Edge, Graph, Lane, Layer, has_no_repeats, has_no_squares, lanes }
 import ./guess { Guess }
 import ./layout { is_laid_out }
 import ./packed
+import ./sent { Sent }
 
 // The evidence is scaled until its strongest bit is this many bits wide.
 const evidence_width = 9
@@ -212,12 +213,23 @@ pub simd fn run_round(
   }
 
   claim beliefs.is_whole() and beliefs.columns.size == (old beliefs).columns.size
+  claim every sent: Sent {
+    if is_sound(sent, layers, active, discount, old beliefs, old messages) {
+      is_sound(sent, layers, active, discount, beliefs, messages)
+    }
+  }
+
   claim never panics
 
   var first = 0
   for done, at in active {
     invariant beliefs.is_whole() and beliefs.columns.size == (old beliefs).columns.size
     invariant first == first_message(layers, active, done)
+    invariant every sent: Sent {
+      if is_sound(sent, layers, active, discount, old beliefs, old messages) {
+        is_sound(sent, layers, active, discount, beliefs, messages)
+      }
+    }
 
     proof messages_are_in_order(layers, active, done + 1, active.size)
 
@@ -228,7 +240,10 @@ pub simd fn run_round(
 
     layer = layers[at]
     end = first + layer.edges.size
+    spec before = beliefs
+    spec replaced = messages
     update_layer(layer, discount, edit beliefs, edit messages[first..end])
+    proof stays_sound(layers, active, discount, done, before, replaced, beliefs, messages)
     first = end
   }
 }
