@@ -8,6 +8,7 @@ import ./graph { Graph, covers_once, has_no_squares, share_one_bit, valid_if_all
 import ./guess
 import ./layout
 import ./min_sum
+import ./sent { Sent, agrees, all_agree }
 
 // How sure a receiver is of a bit. A positive score says that it's 0, a negative one that it's 1,
 // and 0 says nothing. Any scale will do, as long as all of a block's scores use the same one.
@@ -201,6 +202,16 @@ pub fn Receiver.decode(self, max_rounds: Size = 50) -> Outcome {
       and guess.lists_unmet(@code.graph.value, stuck.guess, stuck.unmet_checks, @code.check_count())
   }
 
+  // If no total is against a valid block, then nothing that's returned is, so nothing is guessed.
+  claim every block: List<Bool> {
+    if @code.is_valid(block) and @agrees_with(block) {
+      match result {
+        :decoded(found) => found.block == block
+        :stuck(stuck) => all_agree(stuck.guess, block)
+      }
+    }
+  }
+
   // It keeps to the limit even if it's stuck, and reports the rounds that it really ran.
   claim min_sum.run_round.calls.size <= max_rounds
   claim if result is :decoded(found) {
@@ -222,9 +233,20 @@ pub fn Receiver.decode(self, max_rounds: Size = 50) -> Outcome {
   if guess.meets_every_check(@code.graph.value, as_heard) { return decoded(@code, as_heard, 0) }
 
   proposal = min_sum.propose(@code.graph.value, @totals, max_rounds)
+  prove every block: List<Bool> {
+    if @code.is_valid(block) and @agrees_with(block) { all_agree(proposal.signs, block) }
+  } by {
+    prove Sent { graph: @code.graph.value, block }.explains(@code.graph.value, @totals)
+  }
+
   unmet_checks = guess.unmet_checks(@code.graph.value, proposal.signs)
   if unmet_checks.is_empty() { return decoded(@code, proposal.signs, proposal.rounds) }
   :stuck(Stuck { unmet_checks, guess: proposal.signs })
+}
+
+// For claims: every total is 0, or has the sign of the block's own bit.
+pub spec fn Receiver.agrees_with(self, block: [Bool]) -> Bool {
+  block.size == @totals.size and every at, total in @totals { agrees(total, block[at]) }
 }
 
 simd fn signs_of(totals: [Int]) -> List<Score> {
@@ -241,6 +263,9 @@ fn decoded(code: Code, signs: [Score], rounds: Size) -> Outcome {
     and found.block == signs.map(sign => sign < 0)
     and found.payload == found.block[..code.payload_bits()]
     and found.rounds == rounds
+
+  // An unknown bit would have failed one of its checks.
+  claim every at, sign in signs { sign != 0 } by { every_bit_is_checked(code, at) }
 
   block = signs.map(sign => sign < 0)
   :decoded(Decoded { payload: copy block[..code.payload_bits()], block, rounds })

@@ -2,14 +2,14 @@
 // each check tells each of its bits what the others imply, as surely as the least sure of them, and
 // the next layer hears of it at once. This only proposes a guess, which guess.stet then judges.
 
-part proofs/min_sum, proofs/right_scores
+part proofs/min_sum, proofs/right_guess, proofs/right_scores
 
 import masks
 import ./graph { Edge, Graph, Lane, Layer, has_no_repeats, has_no_squares, lanes }
 import ./guess { Guess }
 import ./layout { is_laid_out }
 import ./packed
-import ./sent { Sent }
+import ./sent { Sent, agrees, all_agree, layers_are_even }
 
 // The evidence is scaled until its strongest bit is this many bits wide.
 const evidence_width = 9
@@ -38,6 +38,10 @@ pub fn propose(graph: Graph, totals: [Int], max_rounds: Size) -> Proposal {
   proved require is_laid_out(graph) and has_no_squares(graph.layers, graph.width)
   claim run_round.calls.size == result.rounds and result.rounds <= max_rounds
   claim result.signs.size == totals.size
+  claim every sent: Sent {
+    if sent.explains(graph, totals) { all_agree(result.signs, sent.block) }
+  }
+
   claim never panics except [Evidence.of, prelude.Int.abs, message_count]
 
   proof layout.edges_are_inside(graph)
@@ -52,6 +56,7 @@ pub fn propose(graph: Graph, totals: [Int], max_rounds: Size) -> Proposal {
   heard = heard_lanes(graph, guess)
   active = List.filled_by(heard.size, at => at).filter(at => heard[at] != 0)
   var messages = List.filled(message_count(graph.layers, active), [i16(0); lanes])
+  proof starts_sound(graph, totals, active, scale.discount, beliefs, messages)
   var rounds = 0
   while rounds < max_rounds
       and active.any(at => guess.unmet_lanes(graph.layers[at]) & heard[at] != 0) {
@@ -59,14 +64,26 @@ pub fn propose(graph: Graph, totals: [Int], max_rounds: Size) -> Proposal {
       and guess.has_columns(graph.column_count())
     invariant messages.size == first_message(graph.layers, active, active.size)
       and beliefs.is_whole()
+    invariant has_signs(guess, beliefs, beliefs.columns.size)
+    invariant every sent: Sent {
+      if sent.explains(graph, totals) {
+        is_sound(sent, graph.layers, active, scale.discount, beliefs, messages)
+      }
+    }
 
     run_round(graph.layers, active, scale.discount, edit beliefs, edit messages)
     read_guess(beliefs, edit guess)
     rounds += 1
   }
 
+  prove every sent: Sent {
+    if sent.explains(graph, totals) { is_right(guess, sent) }
+  }
+
   fill_in_unheard(graph, heard, edit guess)
-  Proposal { signs: signs_of(graph, guess), rounds }
+  signs = signs_of(graph, guess)
+  proof signs_are_right(graph, guess, signs)
+  Proposal { signs, rounds }
 }
 
 // There's a row of messages for each edge of the active layers.
@@ -102,17 +119,26 @@ fn fill_in_unheard(graph: Graph, heard: [u32], edit guess: Guess) {
   proved require is_laid_out(graph) and heard.size == graph.layers.size
   proved require guess.has_columns(graph.column_count())
   claim guess.has_columns(graph.column_count())
+  claim every sent: Sent {
+    if sent.is_block_of(graph) and is_right(old guess, sent) { is_right(guess, sent) }
+  }
+
   claim never panics
 
   proof layout.edges_are_inside(graph)
   for at in graph.core_layers..graph.layers.size {
     invariant guess.has_columns(graph.column_count())
+    invariant every sent: Sent {
+      if sent.is_block_of(graph) and is_right(old guess, sent) { is_right(guess, sent) }
+    }
 
+    spec before = guess
     layer = graph.layers[at]
     column = graph.payload_columns() + at
     guess.ones[column] ^= packed.odd_lanes(layer, guess.ones) & ~heard[at]
     guess.unknown[column] &= heard[at]
     guess.unknown[column] |= packed.touched_lanes(layer, guess.unknown) & ~heard[at]
+    proof filling_in_is_right(graph, at, heard[at], before, guess)
   }
 }
 
@@ -164,22 +190,35 @@ fn Scale.apply(self, total: Int) -> i16 {
 simd fn initial_beliefs(graph: Graph, totals: [Int], scale: Scale) -> Beliefs {
   proved require is_laid_out(graph) and totals.size == graph.block_bits()
   proved require scale.fits(0) and every total in totals { scale.fits(total) }
-  claim result.columns.size == graph.column_count() and result.is_whole()
+  claim result.start_as(graph, totals) and result.is_whole()
   claim never panics
 
   var columns = List<Column>()
   columns.reserve(graph.column_count())
   padding = graph.padding()
   for column in 0..graph.column_count() {
+    invariant columns.size == column
+    invariant every at, each in columns {
+      every lane in 0..32 {
+        each.row[32 + lane] == each.row[lane]
+          and each.row[lane].sign() == first_sign(totals, graph.place(at, lane))
+      }
+    }
+
     start = column * graph.width - padding
     var row = [i16(0); lanes]
     if scale.down == 0 and 0 <= start <= totals.size - lanes {
       // These totals fit in `evidence_width` bits, so nothing wraps.
       for lane in 0..lanes {
+        invariant starts_as(row, min(lane, graph.width), graph, totals, column)
+
+        proof shift_keeps_sign(scale, totals[start + lane])
         row[lane] = i16.wrap(totals[start + lane]) <<% (scale.up & 15)
       }
     } else {
       for lane in 0..graph.width {
+        invariant starts_as(row, lane, graph, totals, column)
+
         row[lane] = if start + lane < 0 {
           i16.max_value()  // Padding is certain to be 0.
         } else {
@@ -188,7 +227,12 @@ simd fn initial_beliefs(graph: Graph, totals: [Int], scale: Scale) -> Beliefs {
       }
     }
 
-    for lane in graph.width..lanes { row[lane] = row[lane - graph.width] }
+    for lane in graph.width..lanes {
+      invariant starts_as(row, lane, graph, totals, column)
+
+      row[lane] = row[lane - graph.width]
+    }
+
     var twice = [i16(0); 2 * lanes]
     for lane in 0..lanes { twice[lane] = row[lane] }
     for lane in 0..lanes { twice[lanes + lane] = row[lane] }
@@ -350,18 +394,35 @@ inline fn reply_strength(weakest: u16, discount: u16) -> i16 {
 
 simd fn read_guess(beliefs: Beliefs, edit guess: Guess) {
   proved require beliefs.is_whole() and guess.has_columns(beliefs.columns.size)
-  claim guess.has_columns(beliefs.columns.size)
+  claim has_signs(guess, beliefs, beliefs.columns.size)
   claim never panics
 
   for at, column in beliefs.columns {
+    invariant has_signs(guess, beliefs, at)
+
     turn = beliefs.turns[at]
-    guess.ones[at] = masks.bitmask_x32(lane => column.row[lane] < 0).rotate_left(turn)
-    guess.unknown[at] = masks.bitmask_x32(lane => column.row[lane] == 0).rotate_left(turn)
+    prove every lane in 0..32 {
+      beliefs.at(at, lane) == column.row[(lane + 32 - Int(turn)) % 32]
+    }
+
+    guess.ones[at] = unturned(masks.bitmask_x32(lane => column.row[lane] < 0), turn)
+    guess.unknown[at] = unturned(masks.bitmask_x32(lane => column.row[lane] == 0), turn)
   }
+}
+
+// Takes a word that starts at the lane `turn`, and returns one that starts at lane 0.
+inline fn unturned(word: u32, turn: u8) -> u32 {
+  proved require turn < 32
+  claim every lane in 0..32 {
+    has_bit32(result, lane) == has_bit32(word, (lane + 32 - Int(turn)) % 32)
+  } by bits
+
+  word.rotate_left(turn)
 }
 
 simd fn signs_of(graph: Graph, guess: Guess) -> List<i8> {
   proved require guess.has_columns(graph.column_count())
+  claim are_signs_of(result, graph, guess)
 
   ones = packed.unpack(graph, guess.ones)
   unknown = packed.unpack(graph, guess.unknown)

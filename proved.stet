@@ -34,3 +34,33 @@ pub fn round_trip(code: Code, payload: [Bool], strengths: [Strength], max_rounds
 
   receiver.decode(max_rounds)
 }
+
+pub data Piece { start: Size, scores: List<Score> }
+
+// Scores that are right or 0 never give a wrong payload, however they're split up and repeated.
+pub fn is_never_misled(
+  code: Code,
+  payload: [Bool],
+  pieces: [Piece],
+  max_rounds: Size,
+) -> ProofOnly<Bool> {
+  require payload.size == code.payload_bits()
+  require pieces.all(piece => piece.scores.size <= code.block_bits() - piece.start)
+  claim succeeds and result
+
+  block = code.encode(payload)
+  spec are_right = every piece in pieces {
+    every at, score in piece.scores { score == 0 or (score < 0) == block[piece.start + at] }
+  }
+
+  var receiver = Receiver(code)
+  for piece in pieces {
+    invariant identical(receiver.code, code)
+    invariant if are_right { receiver.agrees_with(block) }
+
+    receiver.add(piece.start, piece.scores)
+  }
+
+  outcome = receiver.decode(max_rounds)
+  proof_only(not (are_right and outcome is :decoded(found) and found.payload != payload))
+}

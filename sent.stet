@@ -6,12 +6,19 @@ import ./layout { edges_from, is_laid_out }
 // Says that a score is 0, or has the bit's own sign.
 pub spec fn agrees(score: Int, bit: Bool) -> Bool { score == 0 or (score < 0) == bit }
 
+pub spec fn all_agree(scores: [i8], bits: [Bool]) -> Bool {
+  scores.size == bits.size and every at, score in scores { agrees(score, bits[at]) }
+}
+
 pub data Sent { graph: Graph, block: List<Bool> }
+
+pub spec fn Sent.is_block_of(self, graph: Graph) -> Bool {
+  identical(@graph, graph) and graph.is_valid(@block)
+}
 
 // Says that the block is valid, and that none of the totals is against it.
 pub spec fn Sent.explains(self, graph: Graph, totals: [Int]) -> Bool {
-  identical(@graph, graph)
-    and graph.is_valid(@block)
+  @is_block_of(graph)
     and totals.size == @block.size
     and every at, total in totals { agrees(total, @block[at]) }
 }
