@@ -92,7 +92,6 @@ fn build_core(edit rng: Rng, payload_bits: Size, core_bits: Size) -> Draft {
     if deal_payload(edit draft, edit rng, payload_bits, degrees) { return draft }
   }
 
-  prove usable.has(1)
   for tried, width in usable {
     invariant not usable[..tried].has(1)
 
@@ -163,25 +162,13 @@ fn link_columns(first: Size, count: Size) -> List<Int> {
   claim every column in first..first + count { result.has(column) }
 
   var order = List.filled_by(count, link => link)
-  spec unsorted = order
   order.sort_by(link => u64(link + 1).reverse_bits())
-  prove every link in order { 0 <= link < count }
-  prove every link in 0..count { order.has(link) } by { prove unsorted[link] == link }
-  prove every a in 0..count {
-    every b in 0..a { order[a] != order[b] }
-  }
 
   var columns = List.filled(order.size, 0)
   for place, link in order {
     invariant every earlier in 0..place { columns[order[earlier]] == first + earlier }
 
     columns[link] = first + place
-  }
-
-  prove every link in 0..count {
-    first <= columns[link] < first + count and order[columns[link] - first] == link
-  } by {
-    prove order.has(link)
   }
 
   prove every column in first..first + count { columns.has(column) } by {
@@ -258,12 +245,10 @@ fn deal_payload(edit draft: Draft, edit rng: Rng, payload_bits: Size, degrees: D
 
   // The heavy columns are the hardest to fit, so they go first.
   for column in reverse 0..columns {
-    invariant draft.has_shape_of(old draft) and is_core(draft, payload_bits)
     invariant covers_twice(draft.layers, count, column, columns) and deck.is_below(count)
 
     degree = if column < light_columns { degrees.light } else { degrees.heavy }
     for done in 0..degree {
-      invariant draft.has_shape_of(old draft) and is_core(draft, payload_bits)
       invariant covers_twice(draft.layers, count, column + 1, columns) and deck.is_below(count)
       invariant done < 1 or any at in 0..count { meets(draft.layers, at, column) }
       invariant done < 2 or layout.is_in_two(draft.layers, count, column)
@@ -293,6 +278,9 @@ fn deal_edge(
 
   start = rng.below(lanes)
   deck.deal(edit rng, layer => {
+    // A layer that refuses the edge leaves the draft as it was.
+    invariant identical(draft, old draft)
+
     draft.connect(layer, column, spacing.best_shift(draft, layer, column, columns, start))
   })
 }

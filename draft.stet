@@ -48,6 +48,8 @@ pub fn Draft.connect(edit self, layer: Size, column: Size, wanted: Lane) -> Bool
       and adds_edge(old @layers, @layers, layer, added)
   }
 
+  claim if result { @gains_edge(old self, column) }
+
   // An edge is never refused or moved without cause.
   spec asked = Edge { column, shift: wanted % (old @width) }
   claim if (old self).fits(layer, asked) {
@@ -192,13 +194,9 @@ pub fn Draft.free_pairs(self) -> List<Pair> {
   taken = @taken_pairs()
   var pairs = List<Pair>()
   for second in 0..@layers.size {
-    invariant @are_free(pairs) and pairs.size >= @unpaired_count(second)
-    invariant every pair in pairs { pair.1 < second }
-
     for first in 0..second {
       invariant @are_free(pairs)
         and pairs.size >= @unpaired_count(second) + @unpaired_with(second, first)
-      invariant every pair in pairs { comes_before(pair, first, second, 0) }
 
       spec found = pairs.size
       for shift in 0..@width {
@@ -220,20 +218,13 @@ fn Draft.taken_pairs(self) -> Set<Pair> {
 
   var taken = Set<Pair>()
   for column, links in @columns {
-    invariant @are_paired(taken)
-    invariant every earlier in 0..column { @has_pairs(taken, @columns[earlier], @columns[earlier]) }
-
     for firsts, first in links {
-      invariant @are_paired(taken) and @has_pairs(taken, links[..firsts], links)
       invariant every earlier in 0..column {
         @has_pairs(taken, @columns[earlier], @columns[earlier])
       }
 
       for seconds, second in links {
         invariant @are_paired(taken) and @has_pairs(taken, links[..firsts], links)
-        invariant every earlier in 0..column {
-          @has_pairs(taken, @columns[earlier], @columns[earlier])
-        }
 
         invariant @has_pairs(taken, [first], links[..seconds])
 

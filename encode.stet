@@ -30,14 +30,8 @@ fn hub_word(graph: Graph, words: [u32]) -> u32 {
   claim is_sum_of_core(graph, words, result) and repeats(result, graph.width)
   claim never panics
 
-  proof layout.edges_are_inside(graph)
   var hub: u32 = 0
-  for at, layer in graph.layers[..graph.core_layers] {
-    invariant repeats(hub, graph.width)
-    invariant every lane in 0..32 {
-      has_bit32(hub, lane) == (ones_in_first(graph.layers, at, words, lane) % 2 == 1)
-    }
-
+  for layer in graph.layers[..graph.core_layers] {
     odd = packed.odd_lanes(layer, words)
     proof odd_lanes_repeat(graph, layer.edges, words, odd)
     hub ^= odd
@@ -55,11 +49,7 @@ fn fill_in_parity(graph: Graph, edit words: [u32]) {
   claim every layer in graph.layers { layer.parity is none or is_even(layer.edges, words) }
   claim never panics
 
-  proof layout.edges_are_inside(graph)
-  proof layout.parity_comes_in_order(graph)
   for done, layer in graph.layers {
-    invariant is_packed(graph, words)
-    invariant every column in 0..=hub { words[column] == (old words)[column] }
     invariant every at, each in graph.layers {
       if each.parity is some(column) {
         if at < done { is_even(each.edges, words) } else { words[column] == 0 }

@@ -38,10 +38,7 @@ pub fn extend(
   var others = Deck(numbers(0, first_heavy) + numbers(payload_columns, core_columns))
   var all = Deck(numbers(0, core_columns))
   for layer in draft.layers.size..check_count.ceil_div(draft.width) {
-    invariant draft.width == (old draft).width
     invariant draft.layers.size == layer and draft.columns.size == payload_columns + layer
-    invariant every at, each in core { draft.layers[at] == each }
-    invariant is_extension(draft.layers, core.size, payload_columns)
     invariant heavy.is_below(core_columns)
       and others.is_below(core_columns)
       and all.is_below(core_columns)

@@ -42,7 +42,6 @@ pub fn unmet_checks(graph: Graph, scores: [i8]) -> List<Size> {
   guess = Guess.of(graph, scores)
   var checks = List<Size>()
   for at, layer in graph.layers {
-    prove every edge in layer.edges { edge.column < graph.column_count() }
     unmet = guess.unmet_lanes(layer)
     first = at * graph.width
     end = min(first + graph.width, graph.check_count)

@@ -224,7 +224,7 @@ pub fn Receiver.decode(self, max_rounds: Size = 50) -> Outcome {
     result is :decoded(found) and found.block == heard and found.rounds == 0
   }
 
-  // Those add up the totals and count the edges, which takes over 2^56 of either to overflow.
+  // The exceptions are sums, which only overflow after 2^56 scores, or with that many edges.
   claim never panics except [min_sum.Evidence.of, prelude.Int.abs, min_sum.message_count]
   claim terminates
 

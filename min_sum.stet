@@ -92,11 +92,7 @@ pub fn message_count(layers: [Layer], active: [Int]) -> Size {
   claim result == first_message(layers, active, active.size)
 
   var count: Size = 0
-  for done, at in active {
-    invariant count == first_message(layers, active, done)
-
-    count += layers[at].edges.size
-  }
+  for at in active { count += layers[at].edges.size }
 
   count
 }
@@ -128,9 +124,6 @@ fn fill_in_unheard(graph: Graph, heard: [u32], edit guess: Guess) {
   proof layout.edges_are_inside(graph)
   for at in graph.core_layers..graph.layers.size {
     invariant guess.has_columns(graph.column_count())
-    invariant every sent: Sent {
-      if sent.is_block_of(graph) and is_right(old guess, sent) { is_right(guess, sent) }
-    }
 
     spec before = guess
     layer = graph.layers[at]
@@ -173,7 +166,7 @@ fn Scale.of(totals: [Int]) -> Scale {
   up = max(evidence_width - width, 0)
   down = max(width - evidence_width, 0)
   prove evidence.sum <= evidence.heard * (1 << width)
-  prove (evidence.sum << up) >> down <= evidence.heard * 512 by { cases width }
+  prove (evidence.sum << up) >> down <= evidence.heard * 512
   mean = ((evidence.sum << up) >> down) / max(evidence.heard, 1)
   Scale { up, down, discount: u16(mean * 5 / 32) }
 }
@@ -217,8 +210,6 @@ simd fn initial_beliefs(graph: Graph, totals: [Int], scale: Scale) -> Beliefs {
       }
     } else {
       for lane in 0..graph.width {
-        invariant starts_as(row, lane, graph, totals, column)
-
         row[lane] = if start + lane < 0 {
           i16.max_value()  // Padding is certain to be 0.
         } else {
@@ -267,15 +258,7 @@ pub simd fn run_round(
 
   var first = 0
   for done, at in active {
-    invariant beliefs.is_whole() and beliefs.columns.size == (old beliefs).columns.size
     invariant first == first_message(layers, active, done)
-    invariant every sent: Sent {
-      if is_sound(sent, layers, active, discount, old beliefs, old messages) {
-        is_sound(sent, layers, active, discount, beliefs, messages)
-      }
-    }
-
-    proof messages_are_in_order(layers, active, done + 1, active.size)
 
     // A long block doesn't fit in the cache, and its columns are read in a random order.
     if layers.size > layers_in_cache and layers.get(at + 2) is some(later) {
@@ -308,6 +291,7 @@ inline fn update_layer(layer: Layer, discount: u16, edit beliefs: Beliefs, edit 
   var signs = [i16(0); lanes]
   var weakest = [u16.max_value(); lanes], next_weakest = [u16.max_value(); lanes]
   for at, edge in layer.edges {
+    // Those three rows are all that a reply needs to know of the bits so far.
     invariant are_summaries(told_to, at, signs, weakest, next_weakest)
     invariant holds_told(messages, told_to, 0, at)
     invariant every later in at..edges.size { messages[later] == (old messages)[later] }
@@ -339,7 +323,6 @@ inline fn update_layer(layer: Layer, discount: u16, edit beliefs: Beliefs, edit 
   }
 
   for at, edge in layer.edges {
-    invariant beliefs.is_whole() and beliefs.differ_only_in(old beliefs, edges[..at])
     invariant holds_told(messages, told_to, at, edges.size)
     invariant every done in 0..at {
       is_answered(told_to, done, discount, messages[done], beliefs, edges[done])
@@ -398,8 +381,6 @@ simd fn read_guess(beliefs: Beliefs, edit guess: Guess) {
   claim never panics
 
   for at, column in beliefs.columns {
-    invariant has_signs(guess, beliefs, at)
-
     turn = beliefs.turns[at]
     prove every lane in 0..32 {
       beliefs.at(at, lane) == column.row[(lane + 32 - Int(turn)) % 32]

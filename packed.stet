@@ -60,9 +60,6 @@ pub simd fn unpack(graph: Graph, words: [u32]) -> List<Bool> {
     }
 
     start = column * graph.width - padding
-    prove every at in start..start + graph.width {
-      bit_of(graph, words, at) == has_bit32(word, at - start)
-    }
 
     if 0 <= start <= bits.size - lanes {
       // A narrow column writes too much, but the columns after it write over that.

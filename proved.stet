@@ -2,8 +2,7 @@
 
 import ./ldpc { Code, Outcome, Receiver, Score }
 
-// Sizes are either refused or built, whatever the seed. No list could hold a block beyond 2^48
-// bits.
+// Sizes are either refused or built, whatever the seed. No list could hold a longer block.
 pub fn can_build(seed: Int, payload_bits: Size, parity_bits: Size, extra_bits: Size) -> Bool {
   require payload_bits + parity_bits + extra_bits <= 1 << 48
   claim result == ldpc.is_enough_parity(payload_bits, parity_bits)
@@ -55,7 +54,6 @@ pub fn is_never_misled(
 
   var receiver = Receiver(code)
   for piece in pieces {
-    invariant identical(receiver.code, code)
     invariant if are_right { receiver.agrees_with(block) }
 
     receiver.add(piece.start, piece.scores)

@@ -23,9 +23,7 @@ proof fn gained_edge(
     layout.is_in_two(after.layers, count, column)
   }
 
-  prove layout.keeps_parity(before.layers, after.layers, count, hub)
   layout.stays_chain(before.layers, after.layers, count, hub, before.width)
-  layout.stays_covered(before.layers, after.layers, count, hub, from, to)
 }
 
 spec fn is_on_hub(at: Int, count: Int) -> Bool { at == 0 or at == count / 2 or at == count - 1 }
@@ -54,6 +52,8 @@ proof fn layer_leaves_pairs(draft: Draft, payload_bits: Size, second: Size, end:
 
   if end == 0 { return }
   layer_leaves_pairs(draft, payload_bits, second, end - 1)
+
+  // Only a neighbor or a layer of the hub can take one from the count.
   far_layers_are_unpaired(draft, payload_bits, end - 1, second)
 }
 

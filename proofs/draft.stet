@@ -112,14 +112,5 @@ pub proof fn second_of_pair_fits(before: Draft, after: Draft, column: Size, pair
         before.width,
       )
     }
-  } by {
-    closes_square(
-      Edge { column, shift: pair.2 },
-      lower,
-      Edge { column, shift: 0 },
-      upper,
-      0,
-      before.width,
-    )
   }
 }

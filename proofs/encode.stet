@@ -31,9 +31,7 @@ spec fn spells(graph: Graph, words: [u32], bits: [Bool]) -> Bool {
 proof fn starts_with_no_parity(graph: Graph, payload: [Bool], words: [u32]) {
   require payload.size == graph.payload_bits, spells(graph, words, payload)
   claim is_packed(graph, words)
-  claim every column, word in words { column < graph.payload_columns() or word == 0 } by {
-    prove column < graph.payload_columns() or every lane in 0..32 { not has_bit32(word, lane) }
-  }
+  claim every column, word in words { column < graph.payload_columns() or word == 0 }
 }
 
 proof fn odd_lanes_repeat(graph: Graph, edges: [Edge], words: [u32], odd: u32) {
@@ -49,8 +47,6 @@ proof fn odd_lanes_repeat(graph: Graph, edges: [Edge], words: [u32], odd: u32) {
   } by {
     prove every edge in edges {
       (lane + edge.shift) % 32 % graph.width == (lane % graph.width + edge.shift) % 32 % graph.width
-    } by {
-      cases graph.width
     }
   }
 }
@@ -177,16 +173,6 @@ proof fn unpacks_to_valid(
   prove every at, bit in payload { block[at] == bit } by {
     prove graph.place((at + graph.padding()) / graph.width, (at + graph.padding()) % graph.width)
       == at
-  }
-
-  prove every column, word in words {
-    every lane in 0..32 {
-      graph.place(column, lane) >= block.size
-        or has_bit32(word, lane) == (block.get(graph.place(column, lane)) else false)
-    }
-  } by {
-    prove (graph.place(column, lane) + graph.padding()) / graph.width == column
-    prove (graph.place(column, lane) + graph.padding()) % graph.width == lane % graph.width
   }
 
   prove every check in 0..graph.check_count {

@@ -39,12 +39,8 @@ pub proof fn covers_some_bit(graph: Graph, check: Size) {
   hub = graph.payload_columns()
   edges = graph.layers[at].edges
   to_parity = edges_from(edges, if at < graph.core_layers { hub } else { hub + graph.core_layers })
-  prove to_parity.size > 0
   edge = to_parity[0]
   prove edges.has(edge)
-  bit = graph.place(edge.column, (check % graph.width + edge.shift) % lanes)
-  prove 0 <= bit < graph.block_bits()
-  prove graph.covered(check).has(bit)
 }
 
 // Returns the check by which a layer covers a bit.
@@ -67,9 +63,7 @@ proof fn layer_covers(graph: Graph, at: Int, bit: Size) {
   column = (bit + graph.padding()) / graph.width
   edge = graph.layers[at].edges.first_where(edge => edge.column == column) else return
   prove check / graph.width == at
-  prove graph.place(edge.column, (check % graph.width + edge.shift) % lanes) == bit by {
-    cases graph.width
-  }
+  prove graph.place(edge.column, (check % graph.width + edge.shift) % lanes) == bit
 }
 
 pub proof fn payload_is_checked(graph: Graph, bit: Size) {
@@ -99,8 +93,6 @@ pub proof fn parity_is_checked(graph: Graph, bit: Size) {
       }
     }
 
-    prove meets(graph.layers, 0, hub)
-    prove every at in 0..count - 1 { meets(graph.layers, at, link(graph.layers, at)) }
     prove column == hub or is_link(graph.layers, count, column)
     core_covers(graph, bit)
   } else {
@@ -108,7 +100,6 @@ pub proof fn parity_is_checked(graph: Graph, bit: Size) {
     edges = graph.layers[check / graph.width].edges
     edge = edges_from(edges, hub + count)[0]
     prove edges.has(edge)
-    prove graph.place(edge.column, (check % graph.width + edge.shift) % lanes) == bit
     prove graph.covered(check).has(bit)
   }
 }
@@ -137,9 +128,6 @@ pub proof fn edges_are_inside(graph: Graph) {
     every edge in layer.edges {
       edge.column < hub + core or (at >= core and edge.column == hub + at and edge.shift == 0)
     }
-  } by {
-    prove edge.column < hub + core
-      or edges_from(layer.edges, if at < core { hub } else { hub + core }).has(edge)
   }
 }
 

@@ -24,7 +24,7 @@ spec fn Beliefs.start_as(self, graph: Graph, totals: [Int]) -> Bool {
 
 proof fn shift_keeps_sign(scale: Scale, total: Int) {
   require scale.fits(total), scale.down == 0
-  claim (i16.wrap(total) <<% (scale.up & 15)).sign() == total.sign() by { cases scale.up }
+  claim (i16.wrap(total) <<% (scale.up & 15)).sign() == total.sign()
 }
 
 proof fn starts_sound(
@@ -83,8 +83,7 @@ spec fn is_right(guess: Guess, sent: Sent) -> Bool {
   }
 }
 
-// Says that each unheard bit of a layer's own column is now unknown, or else what its check
-// implies.
+// Says that each unheard bit of a layer's own column is now unknown, or what its check implies.
 spec fn fills_in(before: Guess, after: Guess, edges: [Edge], column: Size, heard: u32) -> Bool {
   count = before.ones.size
   before.has_columns(count)
@@ -166,7 +165,6 @@ proof fn signs_are_right(graph: Graph, guess: Guess, signs: [i8]) {
   } by {
     prove every at, sign in signs { agrees(sign, sent.block[at]) } by {
       padded = at + graph.padding()
-      prove graph.place(padded / graph.width, padded % graph.width) == at
       prove sent.is_one(padded / graph.width, padded % graph.width) == sent.block[at]
     }
   }

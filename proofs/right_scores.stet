@@ -135,7 +135,6 @@ proof fn reply_is_right(
   }
 
   if reply == 0 { return }
-  prove every other, each in told { other == at or each != 0 }
   signs_agree(sent, edges, told, lane, at)
   prove strength == magnitude(reply)
 }
@@ -186,7 +185,6 @@ proof fn layer_stays_justified(
     }
   } by {
     from = (lane + 32 - edge.shift) % 32
-    prove (from + edge.shift) % 32 == lane
     prove along(sent, edge, from, after.reached(edge, from) - before.reached(edge, from)) >= 0
   }
 }
@@ -241,14 +239,6 @@ proof fn growth_keeps_justified(
   require before.has_columns_of(edges), after.have_grown(before, sent)
   require are_justified(sent, edges, discount, before, messages)
   claim are_justified(sent, edges, discount, after, messages)
-
-  prove every lane in 0..32 { is_justified(sent, edges, discount, after, messages, lane) } by {
-    prove is_justified(sent, edges, discount, before, messages, lane)
-    prove every at, edge in edges {
-      along(sent, edge, lane, apart(after, edge, messages[at], lane))
-        >= along(sent, edge, lane, apart(before, edge, messages[at], lane))
-    }
-  }
 }
 
 // Says that one active layer has been updated, and that the others' messages are as they were.
@@ -312,7 +302,6 @@ proof fn stays_sound(
       if other != done {
         rows = messages_of(layers, active, messages, other)
         messages_are_in_order(layers, active, min(other, done) + 1, max(other, done))
-        prove messages_of(layers, active, replies, other) == rows
         growth_keeps_justified(
           sent,
           active_edges(layers, active, other),
