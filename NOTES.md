@@ -1,6 +1,8 @@
 # Notes
 
 ## Open questions
+- **Should a code resist bursts by itself?** The spec doesn't ask for that, and a burst of inverted bits often decodes to a wrong payload (README.md has the counts). Up to 32 adjacent bits make a column, and two or three inverted columns can cancel out in every check. Shuffling the block inside the package would cure it, but would change every seed's code, against rule 7, and add work to each call. So it's left to the caller.
+- The spec says that each check covers "only a few bits", but not how many. Scarce parity forces long checks: for 100,000 + 948 bits they average over 200. Such sizes are accepted.
 - The spec gives no sign for a score. This follows the usual log-likelihood ratio: a positive score says 0, a negative one says 1, and 0 says nothing.
 - The spec doesn't say whether a check holds when nothing is known about one of its bits. Here it doesn't, or silence would decode as a block of zeros.
 - Some sizes can't keep every two checks from sharing two bits. Those are refused, with the least parity that would do.
@@ -18,5 +20,6 @@
 - A payload with none of its parity is never taken on trust, even if it's undamaged. The decoder reports that it's stuck.
 - A bit of extra parity that wasn't received is worked out from the others, so it can't make a check fail by itself.
 - Each `decode` starts afresh from the summed scores, so an earlier attempt doesn't affect it.
-- A code needs at least 5 bits of parity. Its payload may be empty, and no size has an upper limit but memory.
+- A code needs at least 5 bits of parity. Its payload may be empty, and no size has an upper limit but memory. A block beyond 2^48 bits, which no list could hold, panics.
+- With a payload of only a few bits, a check may cover just its own bit of parity, which is then always 0.
 - `parity_bits` and `extra_bits` aren't interchangeable. Moving bits from one to the other can give a different code.

@@ -43,7 +43,23 @@ demo/main.stet does the same over a noisy link. Build it with `stet build demo/m
 | `receiver.decode(max_rounds = 50)` | Returns `:decoded`, with the payload and the whole block, or `:stuck`, with its last guess and the checks that don't hold for it. |
 | `bits_of`, `bytes_of`, `scores_of` | Convert bytes to bits and back, and bits to scores. |
 
-**Heavy damage can turn one valid block into another,** and then every check holds for the wrong payload. That's likeliest with a short block, with little of the parity sent, or with parity below about 3 × √payload, where each payload bit is in only two checks. If a wrong payload would be costly, put a checksum in it.
+## A decoded payload can be wrong
+Damage can turn one valid block into another, and then every check holds for the wrong payload. **If a wrong payload would be costly, put a checksum in it.**
+
+With scattered noise that's rare. It's likeliest with a short block, with little of the parity sent, or with parity below about 3 × √payload, where each payload bit is in only two checks.
+
+**With a burst of inverted bits it's common,** even in a long block, or with all of the parity sent. This is what 64 adjacent inverted bits do, starting at each multiple of 32, with seed 7 and equally sure scores.
+
+| Payload + parity + extra | Places | Repaired | Stuck | Wrong | Wrong if shuffled |
+|-|-|-|-|-|-|
+| 256 + 256 | 15 | 0 | 13 | 2 | 0 |
+| 1,024 + 256 | 39 | 0 | 29 | 10 | 0 |
+| 1,024 + 256 + 768 | 63 | 55 | 0 | 8 | 0 |
+| 4,096 + 512 | 143 | 36 | 84 | 23 | 0 |
+
+Shorter bursts can do it too, and so can those that start elsewhere. If your link has bursts:
+- Score any stretch that you distrust as 0, since missing bits alone never give a wrong payload.
+- Send each piece's bits in a shuffled order that both ends know, and put the scores back in order before you add them. A burst is then like scattered noise.
 
 ## How well it does
 These are from bench/main.stet, with normal noise, on one core of a recent Xeon. Speeds count the payload only.
@@ -57,16 +73,32 @@ These are from bench/main.stet, with normal noise, on one core of a recent Xeon.
 | 16,384 + 16,384 | 1.2 dB | 12.6% | 1,000 | 0 | 0 | 50 Mbit/s |
 | 1,000,000 + 1,000,000 | 1.2 dB | 12.6% | 5 | 0 | 0 | 9 Mbit/s |
 
+A check covers only a few bits if there's plenty of parity: at most 8 for 2,048 + 2,048. With less, it can cover up to about 5 × payload / parity + 5, and 100,000 + 948 has checks of over 300. A check of the extra parity covers at most 17.
+
 ## What's proved
-These hold for every call that returns.
+The claims are in ldpc.stet and proved.stet. They assume that memory doesn't run out, and that Stet's own libraries work as they say.
+
+**Building**
+- Any sizes with enough parity build a code of those sizes, for any seed, without a panic or an endless loop. That stops at blocks of 2^48 bits, which is all that a list can hold.
+- Other sizes are refused, and the refusal names the least parity that would be accepted.
+- No two checks share more than one bit.
+- No check is empty or lists a bit twice. Every bit is in some check, and each payload bit is in at least two.
+
+**Encoding and receiving**
+- `encode` turns any payload of the right size into a valid block that starts with it. It always ends, and never panics.
+- Added scores are summed exactly, and a piece that doesn't fit the block changes nothing. That covers the calls of `add` that return.
+
+**Decoding**
 - Success is declared only when every check holds for the block that's returned, and the payload is the start of that block.
 - A failure lists exactly the checks that don't hold for the guess that comes with it, and there's at least one.
-- A complete, undamaged block decodes to its exact payload, however weak its scores are and whatever the limit on rounds. That relies on `encode` giving a valid block that starts with the payload, which is checked on every call, and would panic otherwise.
-- No two checks in a code share more than one bit. A code has the sizes that were asked for, and is refused only for too little parity.
-- Added scores are summed exactly, and a piece that doesn't fit the block changes nothing.
+- A complete, undamaged block decodes to its exact payload, however weak its scores are and whatever the limit on rounds. Encoding it, adding its scores and decoding them can't panic.
+- Scores that are all right or 0 never give a wrong payload, or a wrong bit in a stuck guess, however they're split up and repeated. That doesn't say how many missing bits are recovered.
+- Decoding runs at most `max_rounds` rounds, even if it's stuck, and a success reports how many it ran.
+- `decode` always ends. It can't panic on any scores, apart from two sums that the proof leaves out: of the totals' magnitudes, and of the code's edges. Those are checked at run time, and would take 2^56 scores or edges to overflow.
 
 ## What's only tested
-- That damage is repaired, that extra parity helps, and that a block decodes without its extra parity. The message passing is compared with a plain version, and keeps to its limit on rounds.
-- That scores which are all right or 0 never give a wrong payload.
-- That every bit is in some check, that a seed always gives the same code, and that asking for more extra parity doesn't change the earlier bits.
-- That no call panics or runs for ever on valid arguments, and the three conversions.
+- That damage is repaired, that extra parity helps, and that a block decodes without its extra parity. Each layer's update is proved to follow the min-sum rule, but the whole decoder is only compared with a plain version.
+- How much damage it takes to get a wrong payload, including the table of bursts.
+- How many bits a check covers.
+- That a seed gives the same code from one version to the next, and that asking for more extra parity doesn't change the earlier bits.
+- That `bits_in` and repeated calls of `add` don't panic on valid arguments, and the three conversions.

@@ -153,7 +153,8 @@ pub proof fn every_bit_is_checked(code: Code, bit: Size) {
 pub type Outcome = decoded(Decoded) | stuck(Stuck)
 
 // Every check holds for `block`, which begins with `payload`. It's complete, even if some of it was
-// never received.
+// never received. It may not be the block that was sent, above all after a burst of inverted bits
+// (see README.md).
 pub data Decoded { payload: List<Bool>, block: List<Bool>, rounds: Size }
 
 // `guess` has the decoder's last view of each bit of the block: 1 for a 0, -1 for a 1, and 0 if it
