@@ -44,6 +44,7 @@ pub fn best_shift(
         if far.layer == neighbor { continue }
         for near in draft.columns[column] {
           distance = (neighbor - layer).abs() + (far.layer - near.layer).abs()
+          if distance > reach { continue }  // Most cycles are too long to cost anything.
           shift = (edge.shift - far.shift + near.shift) & (draft.width - 1)
           costs[shift] = costs[shift].saturating_add(cost(distance, reach))
         }
