@@ -14,6 +14,17 @@ test "hearing one bit again and again doesn't spoil a block that decodes" {
   expect payload_of(receiver.decode()) == payload
 }
 
+test "nor does hearing as many bits as the payload has, most of them parity" {
+  code = Code(1, 1024, 256, extra_bits: 768)
+  payload = random_payload(code, 1)
+  block = code.encode(payload)
+  var receiver = receive(code, noisy_scores(block, 0.76, 1))
+  expect payload_of(receiver.decode()) == payload
+
+  for _ in 0..129 { receiver.add(960, clean_scores(block[960..1984], 127)) }
+  expect payload_of(receiver.decode()) == payload
+}
+
 // Each has more noise than its signs alone can repair, and well under what its scores can.
 table Link | payload_bits: Size | parity_bits: Size | extra_bits: Size | noise: F64 {
   light    | 1024               | 256               | 0                | 0.53
@@ -50,7 +61,7 @@ test "right scores don't spoil a block that needs its confidence, however they p
   }
 }
 
-test "nor does any amount of extra parity that's too faint to help" (sent: u16) {
+test "extra parity that's too faint to help doesn't spoil it either" (sent: u16) {
   code = Code(1, 1024, 256, extra_bits: 4000)
   payload = random_payload(code, 1)
   block = code.encode(payload)
