@@ -19,6 +19,7 @@
 ## Other rules
 - A payload with none of its parity is never taken on trust, even if it's undamaged. The decoder reports that it's stuck.
 - A bit of extra parity that wasn't received is worked out from the others, so it can't make a check fail by itself.
+- Being very sure of some bits, as after many repeats, mustn't cost the others their confidence. `decode` caps a total at 8 to 16 times the weakest of the `payload_bits` strongest, and keeps weak totals apart when it scales down. The receiver's own totals stay exact.
 - Each `decode` starts afresh from the summed scores, so an earlier attempt doesn't affect it.
 - A code needs at least 5 bits of parity. Its payload may be empty, and no size has an upper limit but memory. A block beyond 2^48 bits, which no list could hold, panics.
 - With a payload of only a few bits, a check may cover just its own bit of parity, which is then always 0.

@@ -98,6 +98,7 @@ The claims are in ldpc.stet and proved.stet. They assume that memory doesn't run
 
 ## What's only tested
 - That damage is repaired, that extra parity helps, and that a block decodes without its extra parity. Each layer's update is proved to follow the min-sum rule, but the whole decoder is only compared with a plain version.
+- That right scores don't spoil a noisy block that decodes, however they pile up. The proofs cover the scores' signs through scaling, but not their strengths.
 - How much damage it takes to get a wrong payload, including the table of bursts.
 - How many bits a check covers.
 - That a seed gives the same code from one version to the next, and that asking for more extra parity doesn't change the earlier bits.

@@ -14,6 +14,12 @@ import ./sent { Sent, agrees, all_agree, layers_are_even }
 // The evidence is scaled until its strongest bit is this many bits wide.
 const evidence_width = 9
 
+// A total can be this many bits wider than those that decide the block, before it's capped.
+const most_lead = 3
+
+// Scaling down squeezes the weakest totals into this range, where they can still be told apart.
+const weak_range = 24
+
 // A message has to overrule a whole run of wrong bits along the chain of parity, so it can be eight
 // times the strongest evidence. A belief can hold eight of those before it saturates.
 const strongest_message: u16 = 4095
@@ -45,8 +51,9 @@ pub fn propose(graph: Graph, totals: [Int], max_rounds: Size) -> Proposal {
   claim never panics except [Evidence.of, prelude.Int.abs, message_count]
 
   proof layout.edges_are_inside(graph)
-  scale = Scale.of(totals)
-  var beliefs = initial_beliefs(graph, totals, scale)
+  evidence = capped(totals, graph.payload_bits)
+  scale = Scale.of(evidence)
+  var beliefs = initial_beliefs(graph, evidence, scale)
   var guess = Guess {
     ones: List.filled(graph.column_count(), 0),
     unknown: List.filled(graph.column_count(), 0),
@@ -135,6 +142,29 @@ fn fill_in_unheard(graph: Graph, heard: [u32], edit guess: Guess) {
   }
 }
 
+// Cuts down the totals that are far above the rest. It takes `payload_bits` totals to decide a
+// block, and if fewer than that set the scale, the others would shrink to their bare signs.
+simd fn capped(totals: [Int], payload_bits: Size) -> List<Int> {
+  claim result.size == totals.size
+    and every at, total in totals { result[at].sign() == total.sign() }
+  claim never panics except [prelude.Int.abs]
+
+  var magnitudes = 0
+  for total in totals { magnitudes |= total.abs() }
+
+  var width = magnitudes.bit_width()
+  while width > most_lead + 1 {
+    decreases width
+
+    deciding = 1 << (width - most_lead - 1)
+    if totals.count(total => total.abs() >= deciding) >= payload_bits { break }
+    width -= 1
+  }
+
+  limit = Int.max_value() >> (63 - max(width, 1))
+  totals.map(total => total.clamp(-limit, limit))
+}
+
 // `magnitudes` is as many bits wide as the strongest total, and `heard` counts those that aren't 0.
 pub data Evidence { magnitudes: Int, sum: Int, heard: Int }
 
@@ -171,13 +201,17 @@ fn Scale.of(totals: [Int]) -> Scale {
   Scale { up, down, discount: u16(mean * 5 / 32) }
 }
 
-// Rounds away from 0, so that weak evidence isn't lost.
+// A weak total is shrunk no further than twice its square root. The strong ones may not be enough
+// to decide the block, and bare signs repair much less.
 fn Scale.apply(self, total: Int) -> i16 {
   proved require @fits(total)
   claim result.sign() == total.sign()
   claim never panics
 
-  i16(total.sign() * (total.abs() << @up).ceil_div(1 << @down))
+  scaled = (total.abs() << @up).ceil_div(1 << @down)
+  if scaled >= weak_range { return i16(total.sign() * scaled) }
+  squeezed = (4 * min(total.abs(), weak_range * weak_range / 4)).isqrt()
+  i16(total.sign() * max(scaled, min(squeezed, total.abs())))
 }
 
 simd fn initial_beliefs(graph: Graph, totals: [Int], scale: Scale) -> Beliefs {

@@ -3,6 +3,14 @@
 import ldpc { Code, Score }
 import ./helpers { Recipe, all_checks, clean_scores, noisy_scores, random_payload, receive }
 
+// No total is more than three bits wider than the weakest of the `payload_bits` strongest.
+fn plain_cap(totals: [Int], payload_bits: Size) -> List<Int> {
+  if payload_bits == 0 { return copy totals }
+  deciding = totals.map(total => total.abs()).sorted()[totals.size - payload_bits]
+  limit = (8 << max(deciding, 1).bit_width()) - 1
+  totals.map(total => total.clamp(-limit, limit))
+}
+
 // Returns the scaled totals, and the most that's taken off a message.
 fn plain_start(totals: [Int]) -> (List<Int>, Int) {
   strongest = totals.map(total => total.abs()).max() else 0
@@ -10,7 +18,12 @@ fn plain_start(totals: [Int]) -> (List<Int>, Int) {
   while 0 < strongest * times < 256 { times *= 2 }
   while strongest / over >= 512 { over *= 2 }
   mean = totals.sum(total => total.abs()) * times / over / max(totals.count(total => total != 0), 1)
-  (totals.map(total => total.sign() * (total.abs() * times).ceil_div(over)), mean * 5 / 32)
+  scaled = totals.map(total => {
+    least = min(total.abs(), min((4 * total.abs()).isqrt(), 24))
+    total.sign() * max((total.abs() * times).ceil_div(over), least)
+  })
+
+  (scaled, mean * 5 / 32)
 }
 
 fn plain_reply(others: [Int], discount: Int) -> Int {
@@ -26,7 +39,7 @@ fn holds(bits: [Int], beliefs: [Int]) -> Bool {
 // Returns the signs of the beliefs, and the rounds that they took.
 fn plain_decode(code: Code, totals: [Int], max_rounds: Size) -> (List<Score>, Int) {
   checks = all_checks(code)
-  (start, discount) = plain_start(totals)
+  (start, discount) = plain_start(plain_cap(totals, code.payload_bits()))
   var beliefs = start, rounds = 0
   var messages = checks.map(bits => List.filled(bits.size, 0))
   var covers = List.filled(totals.size, 0)
