@@ -27,6 +27,12 @@ fn bits_needed(code: Code, ends: [Int], noise: F64, edit rng: Rng) -> Int? {
   none
 }
 
+fn time_to_build(payload_bits: Size, parity_bits: Size) -> Duration {
+  start = Clock.monotonic()
+  _ = Code(4, payload_bits, parity_bits)
+  Clock.monotonic() - start
+}
+
 fn main() {
   var rng = random.new(1)
   long = Code(1, 1_000_003, 250_001, extra_bits: 750_000)
@@ -43,4 +49,10 @@ fn main() {
   // These took minutes while a repeated column was searched for each new layer.
   repeated = Code(3, 32, 32, extra_bits: 2_000_000)
   if bits_needed(repeated, [2_000_064], 10.0, edit rng) is none { panic("repeats should add up") }
+
+  // The least parity is what a refusal recommends. Its code has 32 times as many edges as the
+  // other.
+  if time_to_build(1_000_000, 1416) > time_to_build(1_000_000, 1456) * 10 {
+    panic("the least parity shouldn't take much longer to build than a little more")
+  }
 }
