@@ -2,6 +2,7 @@
 
 part proofs/draft
 
+import cost
 import ./graph { Edge, Lane, Layer, Width, are_apart, has_no_squares, is_square, lanes }
 
 // An edge, as its column sees it.
@@ -70,6 +71,9 @@ pub fn Draft.join(edit self, layer: Size, column: Size, shift: Lane) {
   claim @has_shape_of(old self)
   claim adds_edge(old @layers, @layers, layer, Edge { column, shift: shift % @width })
   claim never panics
+
+  // With scarce parity, there are millions of these, and a layer has thousands of edges.
+  claim cost.steps() <= 10
 
   if not @connect(layer, column, shift) { never }
 }
