@@ -59,9 +59,7 @@ pub fn Draft.connect(edit self, layer: Size, column: Size, wanted: Lane) -> Bool
 
   proof fitting_edge_is_free(self, layer, asked)
   shift = @free_shift(layer, column, wanted) else return false
-  proof stays_square_free(self, layer, Edge { column, shift })
-  @layers[layer].edges.push(Edge { column, shift })
-  @columns[column].push(Link { layer, shift })
+  @add_edge(layer, Edge { column, shift })
   true
 }
 
@@ -75,7 +73,18 @@ pub fn Draft.join(edit self, layer: Size, column: Size, shift: Lane) {
   // With scarce parity, there are millions of these, and a layer has thousands of edges.
   claim cost.steps() <= 10
 
-  if not @connect(layer, column, shift) { never }
+  added = Edge { column, shift: shift % @width }
+  proof fitting_edge_is_free(self, layer, added)
+  @add_edge(layer, added)
+}
+
+inline fn Draft.add_edge(edit self, layer: Size, added: Edge) {
+  proved require added.shift < @width and @is_free(layer, added.column, added.shift)
+  claim @has_shape_of(old self) and adds_edge(old @layers, @layers, layer, added)
+
+  proof stays_square_free(self, layer, added)
+  @layers[layer].edges.push(added)
+  @columns[added.column].push(Link { layer, shift: added.shift })
 }
 
 pub spec fn Draft.has_no_edges_in(self, from: Int, to: Int) -> Bool {
