@@ -2,6 +2,7 @@
 
 ## Open questions
 - **Should a code resist bursts by itself?** The spec doesn't ask for that, and a burst of inverted bits often decodes to a wrong payload (README.md has the counts). Up to 32 adjacent bits make a column, and two or three inverted columns can cancel out in every check. Shuffling the block inside the package would cure it, but would change every seed's code, against rule 7, and add work to each call. So it's left to the caller.
+- **Should `decode` declare success before the first parity has arrived?** The spec lets parity be held back, and doesn't say how much. Here missing parity is worked out, so with a single bit of it every check can hold for a damaged payload. The alternative is to stay stuck until some least amount is heard, which would also refuse blocks that are right.
 - The spec says that each check covers "only a few bits", but not how many. Scarce parity forces long checks: for 100,000 + 948 bits they average over 200. Such sizes are accepted.
 - The spec gives no sign for a score. This follows the usual log-likelihood ratio: a positive score says 0, a negative one says 1, and 0 says nothing.
 - The spec doesn't say whether a check holds when nothing is known about one of its bits. Here it doesn't, or silence would decode as a block of zeros.

@@ -36,7 +36,7 @@ demo/main.stet does the same over a noisy link. Build it with `stet build demo/m
 | Call | What it does |
 |-|-|
 | `Code(seed, payload_bits, parity_bits, extra_bits = 0)` | Builds a code. It fails with `TooLittleParity`, which says how much would do, if the parity is below about √(2 × payload). |
-| `code.encode(payload)` | Returns the payload, then the parity, then the extra parity. Send as much of the start as you like. |
+| `code.encode(payload)` | Returns the payload, then the parity, then the extra parity. Send as much of the start as you like, though less than the first parity protects it poorly. |
 | `code.bits_in(check)` | Lists the bits that a check covers. It holds if an even number of them are 1. |
 | `Receiver(code)` | Starts gathering evidence for one block. |
 | `receiver.add(start, scores)` | Adds scores (`i8`, on any one scale) from that position on. Pieces may come in any order, and repeats add up. |
@@ -47,6 +47,8 @@ demo/main.stet does the same over a noisy link. Build it with `stet build demo/m
 Damage can turn one valid block into another, and then every check holds for the wrong payload. **If a wrong payload would be costly, put a checksum in it.**
 
 With scattered noise that's rare. It's likeliest with a short block, with little of the parity sent, or with parity below about 3 × √payload, where each payload bit is in only two checks.
+
+**Hold parity back with `extra_bits`, and not by cutting `parity_bits` short.** The decoder accepts that too, and works out the parity that's missing, so its checks hold without having tested much. For 1,000 + 47 bits with one bit of the parity sent, a single wrong bit gives a wrong payload. For 16,384 + 16,384 with 1,024 sent, it leaves the decoder stuck, though a code built for 1,024 repairs it.
 
 **With a burst of inverted bits it's common,** even in a long block, or with all of the parity sent. This is what 64 adjacent inverted bits do, starting at each multiple of 32, with seed 7 and equally sure scores.
 

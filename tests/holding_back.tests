@@ -1,4 +1,4 @@
-import ldpc { Code, Receiver }
+import ldpc { Code, Outcome, Receiver }
 import ./helpers {
   Recipe, all_checks, clean_scores, expect_honest, noisy_scores, payload_of, random_payload,
   receive,
@@ -46,6 +46,30 @@ test "part of the first parity can be held back too, and every bit is still prot
 test "a payload with no parity at all isn't taken on trust" {
   code = Code(4, 512, 256, extra_bits: 256)
   expect receive(code, clean_scores(random_payload(code, 4))).decode() is :stuck(_)
+}
+
+// Sends the payload with one wrong bit, and then the start of the parity.
+fn decode_one_flip(code: Code, bit: Size, parity_sent: Size) -> Outcome {
+  block = code.encode(random_payload(code, 7))
+  var scores = clean_scores(block[..code.payload_bits() + parity_sent])
+  scores[bit] = -scores[bit]
+  receive(code, scores).decode()
+}
+
+// These two record weaknesses, which README.md warns of.
+test "with one bit of parity, a wrong payload bit can go unnoticed" {
+  code = Code(7, 1000, 47)
+  outcome = decode_one_flip(code, each(0, 500, 999), 1)
+  expect_honest(code, outcome)
+  expect outcome is :decoded(decoded) and decoded.payload != random_payload(code, 7)
+}
+
+test "the start of a long first parity repairs less than a code that's built for that much" {
+  bit = each(0, 5000, 16_383)
+  expect decode_one_flip(Code(7, 16_384, 16_384), bit, 1024) is :stuck(_)
+
+  code = Code(7, 16_384, 1024, extra_bits: 15_360)
+  expect payload_of(decode_one_flip(code, bit, 1024)) == random_payload(code, 7)
 }
 
 test "a second copy adds to the first" {
