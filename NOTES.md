@@ -6,7 +6,7 @@
 - The spec says that each check covers "only a few bits", but not how many. Scarce parity forces long checks: for 100,000 + 948 bits they average over 200. Such sizes are accepted.
 - The spec gives no sign for a score. This follows the usual log-likelihood ratio: a positive score says 0, a negative one says 1, and 0 says nothing.
 - The spec doesn't say whether a check holds when nothing is known about one of its bits. Here it doesn't, or silence would decode as a block of zeros.
-- Some sizes can't keep every two checks from sharing two bits. Those are refused, with the least parity that would do.
+- With too little parity, this package's layout can't keep every two checks from sharing two bits. Such sizes are refused, with the least parity that it accepts. Another layout could manage with slightly less, such as 46 bits in place of 47 for a payload of 1,000.
 
 ## Rules that must always hold
 1. I'm told of success only when every parity check holds.
@@ -23,5 +23,5 @@
 - Being very sure of some bits, as after many repeats, mustn't cost the others their confidence. `decode` caps a total at 8 to 16 times the weakest of the `payload_bits` strongest, and keeps weak totals apart when it scales down. The receiver's own totals stay exact.
 - Each `decode` starts afresh from the summed scores, so an earlier attempt doesn't affect it.
 - A code needs at least 5 bits of parity. Its payload may be empty, and no size has an upper limit but memory. A block beyond 2^48 bits, which no list could hold, panics.
-- With a payload of only a few bits, a check may cover just its own bit of parity, which is then always 0.
+- A check may cover just its own bit of parity, which is then always 0. That happens with payloads of a few dozen bits or less, and with longer ones once the parity passes about 8 times the payload: 279 checks for 1,025 + 256 + 20,000 bits. Avoiding it would change those codes, against rule 7.
 - `parity_bits` and `extra_bits` aren't interchangeable. Moving bits from one to the other can give a different code.

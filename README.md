@@ -77,6 +77,10 @@ These are from bench/main.stet, with normal noise, on one core of a recent Xeon.
 
 A check covers only a few bits if there's plenty of parity: at most 8 for 2,048 + 2,048. With less, it can cover up to about 5 × payload / parity + 5, and 100,000 + 948 has checks of over 300. A check of the extra parity covers at most 17.
 
+A million bits take about 0.1 s to build with plenty of parity, and 0.5 s with the least. Building is slowest with two or three times the least, where the time grows much faster than the payload: 3 s for 1,000,000 + 2,832 bits, and 40 s for 4,000,000 + 5,660.
+
+Beliefs are 16 bits wide, so extra parity beyond a few thousand times the payload repairs less than it could.
+
 ## What's proved
 The claims are in ldpc.stet and proved.stet. They assume that memory doesn't run out, and that Stet's own libraries work as they say.
 
@@ -96,12 +100,12 @@ The claims are in ldpc.stet and proved.stet. They assume that memory doesn't run
 - A complete, undamaged block decodes to its exact payload, however weak its scores are and whatever the limit on rounds. Encoding it, adding its scores and decoding them can't panic.
 - Scores that are all right or 0 never give a wrong payload, or a wrong bit in a stuck guess, however they're split up and repeated. That doesn't say how many missing bits are recovered.
 - Decoding runs at most `max_rounds` rounds, even if it's stuck, and a success reports how many it ran.
-- `decode` always ends. It can't panic on any scores, apart from two sums that the proof leaves out: of the totals' magnitudes, and of the code's edges. Those are checked at run time, and would take 2^56 scores or edges to overflow.
+- `decode` always ends. It can't panic on any scores, apart from what the proof leaves out: the totals' magnitudes, their sum, and the count of the code's edges. Those are checked at run time, and would take 2^56 scores or edges to overflow.
 
 ## What's only tested
 - That damage is repaired, that extra parity helps, and that a block decodes without its extra parity. Each layer's update is proved to follow the min-sum rule, but the whole decoder is only compared with a plain version.
 - That right scores don't spoil a noisy block that decodes, however they pile up. The proofs cover the scores' signs through scaling, but not their strengths.
 - How much damage it takes to get a wrong payload, including the table of bursts.
-- How many bits a check covers.
+- How many bits a check covers, and that the least parity is quick to build.
 - That a seed gives the same code from one version to the next, and that asking for more extra parity doesn't change the earlier bits.
 - That `bits_in` and repeated calls of `add` don't panic on valid arguments, and the three conversions.

@@ -14,7 +14,7 @@ import ./sent { Sent, agrees, all_agree }
 // and 0 says nothing. Any scale will do, as long as all of a block's scores use the same one.
 pub type Score = i8
 
-// The sizes can't keep every two checks from sharing two bits.
+// With these sizes, the builder can't keep every two checks from sharing two bits.
 pub data TooLittleParity { payload_bits: Size, least_parity_bits: Size }
 
 TooLittleParity is Shown {

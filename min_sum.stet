@@ -105,7 +105,7 @@ pub fn message_count(layers: [Layer], active: [Int]) -> Size {
 }
 
 // Returns the checks of each layer that have something to say. An extension's check has nothing
-// until its own bit of parity is heard, so parity that's held back costs no time in a round.
+// until its own bit of parity is heard, so a round skips the checks of parity that's held back.
 fn heard_lanes(graph: Graph, first_guess: Guess) -> List<u32> {
   proved require first_guess.has_columns(graph.column_count())
   claim result.size == graph.layers.size
