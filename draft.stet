@@ -73,6 +73,7 @@ pub fn Draft.join(edit self, layer: Size, column: Size, shift: Lane) {
   // With scarce parity, there are millions of these, and a layer has thousands of edges.
   claim cost.steps() <= 10
 
+  // The search in `free_shift` would only confirm this shift.
   added = Edge { column, shift: shift % @width }
   proof fitting_edge_is_free(self, layer, added)
   @add_edge(layer, added)
