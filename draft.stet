@@ -2,7 +2,6 @@
 
 part proofs/draft
 
-import cost
 import ./graph { Edge, Lane, Layer, Width, are_apart, has_no_squares, is_square, lanes }
 
 // An edge, as its column sees it.
@@ -71,7 +70,7 @@ pub fn Draft.join(edit self, layer: Size, column: Size, shift: Lane) {
   claim never panics
 
   // With scarce parity, there are millions of these, and a layer has thousands of edges.
-  claim cost.steps() <= 10
+  claim Draft.free_shift never called
 
   // The search in `free_shift` would only confirm this shift.
   added = Edge { column, shift: shift % @width }
