@@ -1,12 +1,7 @@
 # Notes
 
 ## Open questions
-- **Should a code resist bursts by itself?** The spec doesn't ask for that, and a burst of inverted bits often decodes to a wrong payload (README.md has the counts). Up to 32 adjacent bits make a column, and two or three inverted columns can cancel out in every check. Shuffling the block inside the package would cure it, but would change every seed's code, against rule 7, and add work to each call. So it's left to the caller.
-- **Should `decode` declare success before the first parity has arrived?** The spec lets parity be held back, and doesn't say how much. Here missing parity is worked out, so with a single bit of it every check can hold for a damaged payload. The alternative is to stay stuck until some least amount is heard, which would also refuse blocks that are right.
-- The spec says that each check covers "only a few bits", but not how many. Scarce parity forces long checks: for 100,000 + 948 bits they average over 200. Such sizes are accepted.
-- The spec gives no sign for a score. This follows the usual log-likelihood ratio: a positive score says 0, a negative one says 1, and 0 says nothing.
-- The spec doesn't say whether a check holds when nothing is known about one of its bits. Here it doesn't, or silence would decode as a block of zeros.
-- With too little parity, this package's layout can't keep every two checks from sharing two bits. Such sizes are refused, with the least parity that it accepts. Another layout could manage with slightly less, such as 46 bits in place of 47 for a payload of 1,000.
+None.
 
 ## Rules that must always hold
 1. I'm told of success only when every parity check holds.
@@ -16,8 +11,31 @@
 5. Scores that I add later add to those that I've already given. None is lost, and their order doesn't matter.
 6. A bit that there's no evidence for is never guessed. If every score that I give has the right sign or is 0, I never get a wrong payload.
 7. The same seed and sizes always build the same code, so that a sender and a receiver agree.
+8. I get a message's block as bytes only if every parity check held and its checksum matched, and they never change afterwards. The message is those bytes, in order.
+9. The undamaged first pieces, in any order, always give my exact message.
+10. Scores that are all right or 0 never give me a wrong byte.
+11. The same plan and message always give the same pieces, in later versions too.
+12. A piece that's refused changes nothing.
+
+Rule 5 covers a message's block until it's finished. After that its scores are dropped, and its pieces are ignored.
 
 ## Other rules
+### Messages
+- A block's payload is its bytes and then their checksum, each with its highest bit first. The checksum is the CRC-32C of the message's number, the message's length and the block's number, as 8 big-endian bytes each, and then the block's bytes.
+- A short last block has a code of its own size, with the plan's seed and parity.
+- Piece n is shuffled by stream n of the plan's seed. So the order is the same for every block of one size, in every message.
+- A message's number can be any Int, even a negative one.
+- A plan with 0 bits per piece is refused even if it has no extra parity. Of several faults, the bytes per block are named first, then the bits per piece, then the parity. For a piece it's the block, then the piece, then the count of scores.
+- Reading a block that doesn't exist is refused. Reading one that's unfinished gives none.
+- Pieces whose scores cancel out still count as heard, and as a change to the scores. Such a block is listed with checks that don't hold.
+- A block whose checksum doesn't match keeps its scores, so a wrong piece has to be outweighed by true ones.
+- Only a block's latest decoding is remembered. Any other limit on rounds, higher or lower, decodes it again.
+
+### Single blocks
+- A single block isn't shuffled and has no checksum, so a burst of inverted bits can give a wrong payload.
+- `decode` may succeed before all of the first parity has arrived, since it works out what's missing.
+- A check with an unknown bit doesn't hold, or silence would decode as a block of zeros.
+- Sizes that force long checks are accepted. The least parity is the least that this package's layout can use.
 - A payload with none of its parity is never taken on trust, even if it's undamaged. The decoder reports that it's stuck.
 - A bit of extra parity that wasn't received is worked out from the others, so it can't make a check fail by itself.
 - Being very sure of some bits, as after many repeats, mustn't cost the others their confidence. `decode` caps a total at 8 to 16 times the weakest of the `payload_bits` strongest, and keeps weak totals apart when it scales down. The receiver's own totals stay exact.
