@@ -274,7 +274,11 @@ fn decoded(code: Code, signs: [Score], rounds: Size) -> Outcome {
 
 // Returns the bits of some bytes, with each byte's highest bit first.
 pub fn bits_of(bytes: [u8]) -> List<Bool> {
-  List.filled_by(8 * bytes.size, at => (bytes[at / 8] >> (7 - at % 8)) & 1 == 1)
+  List.filled_by(8 * bytes.size, at => bit_at(bytes, at))
+}
+
+internal inline fn bit_at(bytes: [u8], at: Size) -> Bool {
+  (bytes[at / 8] >> (7 - at % 8)) & 1 == 1
 }
 
 // Undoes `bits_of`. If the bits don't fill the last byte, the rest of it is 0.

@@ -1,0 +1,30 @@
+// Helpers for the tests of whole messages.
+
+import ldpc/messages { MessageSender, Plan }
+import ./helpers { UpTo300, least_parity }
+
+pub fn usual_plan() -> Plan {
+  Plan(seed: 7, block_bytes: 124, parity_bits: 256, extra_bits: 768, piece_bits: 200)
+}
+
+pub fn counting(length: Size = 300) -> List<u8> { List.filled_by(length, at => u8(at % 251)) }
+
+pub fn usual_sender() -> MessageSender { MessageSender(usual_plan(), 1, counting()) }
+
+// The blocks are small, so that a generated message has several.
+pub data PlanRecipe {
+  seed: Int,
+  block_bytes: BlockBytes,
+  spare_parity: UpTo300,
+  extra_bits: UpTo300,
+  piece_bits: PieceBits,
+}
+
+pub type BlockBytes = Int where 1 <= it <= 40
+pub type PieceBits = Int where 1 <= it <= 400
+
+pub fn PlanRecipe.parity_bits(self) -> Size { least_parity(8 * @block_bytes + 32) + @spare_parity }
+
+pub fn PlanRecipe.plan(self) -> Plan {
+  Plan(@seed, @block_bytes, @parity_bits(), @extra_bits, @piece_bits)
+}
