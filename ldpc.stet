@@ -188,9 +188,11 @@ pub fn Receiver.add(edit self, start: Int, scores: [Score]) fails OutsideBlock {
   for at, score in scores { @totals[start + at] += score }
 }
 
+pub const default_max_rounds = 50
+
 // Decodes the block from the evidence so far, which it leaves as it is. It stops as soon as every
 // check holds, and takes no rounds at all for a block that's complete and undamaged.
-pub fn Receiver.decode(self, max_rounds: Size = 50) -> Outcome {
+pub fn Receiver.decode(self, max_rounds: Size = default_max_rounds) -> Outcome {
   // Success is declared only when every check holds.
   claim if result is :decoded(found) {
     @code.is_valid(found.block) and found.payload == found.block[..@code.payload_bits()]

@@ -2,10 +2,10 @@
 
 pub module
 
-part sender
+part receiver, sender
 
 import ./checksum { Label, checksum_bytes }
-import ./ldpc { Code, TooLittleParity }
+import ./ldpc { Code, Receiver, Score, TooLittleParity }
 import ./pieces { Piece, cut }
 
 pub type BadPlan = no_bytes_per_block | no_bits_per_piece

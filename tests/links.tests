@@ -1,7 +1,8 @@
 // Helpers for the tests of whole messages.
 
-import ldpc/messages { MessageSender, Plan }
-import ./helpers { UpTo300, least_parity }
+import ldpc { Score }
+import ldpc/messages { Attempt, MessageReceiver, MessageSender, Plan, Unfinished }
+import ./helpers { UpTo300, clean_scores, least_parity }
 
 pub fn usual_plan() -> Plan {
   Plan(seed: 7, block_bytes: 124, parity_bits: 256, extra_bits: 768, piece_bits: 200)
@@ -10,6 +11,16 @@ pub fn usual_plan() -> Plan {
 pub fn counting(length: Size = 300) -> List<u8> { List.filled_by(length, at => u8(at % 251)) }
 
 pub fn usual_sender() -> MessageSender { MessageSender(usual_plan(), 1, counting()) }
+
+pub fn usual_receiver() -> MessageReceiver { MessageReceiver(usual_plan(), 1, 300) }
+
+pub fn undamaged(sender: MessageSender, block: Int, piece: Int = 0) -> List<Score> {
+  clean_scores(sender.piece(block, piece))
+}
+
+pub fn listed(attempt: Attempt) -> List<Unfinished> {
+  if attempt is :unfinished(blocks) { blocks } else { [] }
+}
 
 // The blocks are small, so that a generated message has several.
 pub data PlanRecipe {

@@ -1,0 +1,117 @@
+import ldpc { Score }
+import ldpc/messages {
+  MessageReceiver, MessageSender, NoSuchBlock, NoSuchPiece, Unfinished, WrongScoreCount,
+}
+import random
+import ./helpers { clean_scores }
+import ./links { PlanRecipe, counting, listed, undamaged, usual_plan, usual_receiver, usual_sender }
+
+fn only_first(count: Size, take scores: List<Score>) -> List<Score> {
+  scores[count..].fill(0)
+  scores
+}
+
+test "the first pieces give the message, in reverse order and however weak" {
+  sender = usual_sender()
+  strength = each(i8(20), 1)
+  var receiver = usual_receiver()
+  expect receiver.block_count() == 3 and receiver.piece_count() == 5
+  for block in reverse 0..3 {
+    receiver.add(block, 0, clean_scores(sender.piece(block, 0), strength))
+  }
+
+  expect receiver.attempt() == :message(counting())
+  expect receiver.attempt() == :message(counting())
+}
+
+test "an empty message is returned by the first attempt" {
+  var receiver = MessageReceiver(usual_plan(), 1, 0)
+  expect receiver.block_count() == 0 and receiver.attempt() == :message([])
+}
+
+test "undamaged first pieces give any message, with no rounds" (
+  recipe: PlanRecipe,
+  number: Int,
+  message: List<u8>,
+) {
+  plan = recipe.plan()
+  sender = MessageSender(plan, number, message)
+  var receiver = MessageReceiver(plan, number, message.size), rng = random.new(number)
+  var blocks = List.filled_by(sender.block_count(), block => block)
+  rng.shuffle(edit blocks)
+  for block in blocks {
+    receiver.add(block, 0, sender.piece(block, 0).map(bit => {
+      i8(if bit { rng.between(-128, -1) } else { rng.between(1, 127) })
+    }))
+  }
+
+  expect receiver.attempt(max_rounds: 0) == :message(message)
+}
+
+test "the request is for the piece heard fewest times, and the lowest on a tie" {
+  sender = usual_sender()
+  faint = only_first(100, undamaged(sender, 1))
+  var receiver = usual_receiver()
+  receiver.add(0, 0, undamaged(sender, 0))
+  receiver.add(1, 0, faint)
+  receiver.add(2, 0, only_first(0, undamaged(sender, 2)))
+  expect listed(receiver.attempt()) is [
+    Unfinished { block: 1, reason: :unmet_checks(_), next_piece: 1 },
+    Unfinished { block: 2, reason: :nothing_heard, next_piece: 0 },
+  ]
+  expect receiver.bytes_in(0) == counting(124) and receiver.bytes_in(1) is none
+
+  for piece in 1..=4 {
+    receiver.add(1, piece, only_first(1, undamaged(sender, 1, piece)))
+  }
+
+  expect listed(receiver.attempt())[0].next_piece == 0
+
+  receiver.add(1, 0, faint)
+  expect listed(receiver.attempt())[0].next_piece == 1
+}
+
+test "pieces that cancel out were still heard" {
+  scores = undamaged(usual_sender(), 0)
+  var receiver = usual_receiver()
+  receiver.add(0, 0, scores)
+  receiver.add(0, 0, scores.map(score => -score))
+  expect listed(receiver.attempt())[0]
+    is Unfinished { block: 0, reason: :unmet_checks(_), next_piece: 1 }
+}
+
+test "only an attempt finishes a block, and then it stays finished" {
+  sender = usual_sender()
+  var receiver = usual_receiver()
+  receiver.add(0, 0, undamaged(sender, 0))
+  expect receiver.bytes_in(0) is none
+  _ = receiver.attempt()
+
+  inverted = undamaged(sender, 0).map(score => -score)
+  for _ in 0..200 { receiver.add(0, 0, inverted) }
+  expect receiver.bytes_in(0) == counting(124)
+
+  for block in 1..3 { receiver.add(block, 0, undamaged(sender, block)) }
+  expect receiver.attempt() == :message(counting())
+}
+
+test "a refusal changes nothing, whether or not the block is finished" {
+  var receiver = usual_receiver()
+  receiver.add(0, 0, only_first(each(0, 100, 1280), undamaged(usual_sender(), 0)))
+  before = receiver.attempt()
+
+  scores = List.filled(1280, i8(-20))
+  for block in [3, -1, Int.min_value(), Int.max_value()] {
+    expect receiver.add(block, 0, scores) fails NoSuchBlock { block, block_count: 3 }
+    expect receiver.bytes_in(block) fails NoSuchBlock { block, block_count: 3 }
+  }
+
+  for piece in [5, -1] {
+    expect receiver.add(0, piece, scores[..200]) fails NoSuchPiece { piece, piece_count: 5 }
+  }
+
+  expect receiver.add(2, 0, scores) fails WrongScoreCount { count: 1280, expected: 704 }
+  expect receiver.add(0, 0, scores[1..]) fails WrongScoreCount { count: 1279, expected: 1280 }
+  expect receiver.add(0, 1, []) fails WrongScoreCount { count: 0, expected: 200 }
+  expect receiver.attempt() == before
+}
