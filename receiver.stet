@@ -23,8 +23,10 @@ pub type MessageReceiver { outline: Outline, blocks: List<Block> }
 // Only an open block has scores.
 type Block = unheard | open(Evidence) | finished(List<u8>)
 
-// `times_heard` has a count for each piece.
-data Evidence { receiver: Receiver, times_heard: List<Int> }
+// `times_heard` has a count for each piece. `rejection` is kept until the scores change.
+data Evidence { receiver: Receiver, times_heard: List<Int>, rejection: Rejection? = none }
+
+data Rejection { max_rounds: Size, reason: Reason }
 
 pub fn MessageReceiver.new(plan: Plan, number: Int, length: Size) -> MessageReceiver {
   outline = Outline(plan, number, length)
@@ -50,20 +52,12 @@ pub fn MessageReceiver.add(edit self, block: Int, piece: Int, scores: [Score])
 }
 
 // Decodes the unfinished blocks, with at most `max_rounds` rounds for each. Returns the message if
-// that leaves none.
+// that leaves none. A block isn't decoded again unless its scores or the limit have changed.
 pub fn MessageReceiver.attempt(edit self, max_rounds: Size = ldpc.default_max_rounds) -> Attempt {
   var unfinished = List<Unfinished>()
   for at, edit block in @blocks {
-    match block {
-      :unheard => unfinished.push(Unfinished { block: at, reason: :nothing_heard, next_piece: 0 })
-      :open(evidence) => match judge(evidence.receiver, @outline.label(at), max_rounds) {
-        :accepted(bytes) => block = :finished(bytes)
-        :rejected(reason) => {
-          unfinished.push(Unfinished { block: at, reason, next_piece: evidence.next_piece() })
-        }
-      }
-      :finished(_) => {}
-    }
+    reason = block.try_to_finish(@outline.label(at), max_rounds) else continue
+    unfinished.push(Unfinished { block: at, reason, next_piece: block.next_piece() })
   }
 
   if not unfinished.is_empty() { return :unfinished(unfinished) }
@@ -80,6 +74,29 @@ fn Block.bytes(self) -> [u8]? {
   if self is :finished(bytes) { bytes } else { none }
 }
 
+// Returns why the block is still unfinished, if it is.
+fn Block.try_to_finish(edit self, label: Label, max_rounds: Size) -> Reason? {
+  if self is :unheard { return :nothing_heard }
+  :open(evidence) = edit self else return none
+  if evidence.rejection is some(last) and last.max_rounds == max_rounds { return last.reason }
+
+  match judge(evidence.receiver, label, max_rounds) {
+    :accepted(bytes) => {
+      self = :finished(bytes)
+      none
+    }
+    :rejected(reason) => {
+      evidence.rejection = Rejection { max_rounds, reason }
+      reason
+    }
+  }
+}
+
+fn Block.next_piece(self) -> Size {
+  :open(evidence) = self else return 0
+  evidence.times_heard.find_min_by(times => times) else panic("every block has a piece 0")
+}
+
 fn Evidence.new(format: Format) -> Evidence {
   Evidence {
     receiver: Receiver(format.code),
@@ -90,10 +107,7 @@ fn Evidence.new(format: Format) -> Evidence {
 fn Evidence.add(edit self, number: Size, piece: Piece, scores: [Score]) {
   @receiver.add(piece.start, piece.unshuffled(scores)) catch _ { panic("a piece is in its block") }
   @times_heard[number] += 1
-}
-
-fn Evidence.next_piece(self) -> Size {
-  @times_heard.find_min_by(times => times) else panic("every block has a piece 0")
+  @rejection = none
 }
 
 type Verdict = accepted(List<u8>) | rejected(Reason)

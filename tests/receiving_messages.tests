@@ -3,6 +3,7 @@ import ldpc/messages {
   MessageReceiver, MessageSender, NoSuchBlock, NoSuchPiece, Unfinished, WrongScoreCount,
 }
 import random
+import sim
 import ./helpers { clean_scores }
 import ./links { PlanRecipe, counting, listed, undamaged, usual_plan, usual_receiver, usual_sender }
 
@@ -114,4 +115,38 @@ test "a refusal changes nothing, whether or not the block is finished" {
   expect receiver.add(0, 0, scores[1..]) fails WrongScoreCount { count: 1279, expected: 1280 }
   expect receiver.add(0, 1, []) fails WrongScoreCount { count: 0, expected: 200 }
   expect receiver.attempt() == before
+}
+
+test "a new limit on rounds decodes a block again" {
+  var scores = undamaged(usual_sender(), 0), receiver = usual_receiver()
+  scores[..30].fill(0)
+  receiver.add(0, 0, scores)
+  expect listed(receiver.attempt(max_rounds: 0))[0].reason is :unmet_checks(_)
+
+  _ = receiver.attempt()
+  expect receiver.bytes_in(0) == counting(124)
+}
+
+// Decoding copies a block's 2,048 totals, which is far more than an attempt otherwise allocates.
+fn decodes(edit receiver: MessageReceiver, max_rounds: Size = 50) -> Bool {
+  sim.bytes_allocated(() => { _ = receiver.attempt(max_rounds) }) >= 8 * 2048
+}
+
+test "a block isn't decoded again unless its scores or the limit changed" {
+  zeros = List.filled(1280, i8(20))
+  var receiver = usual_receiver()
+  expect not decodes(edit receiver)
+
+  receiver.add(0, 0, zeros)
+  expect decodes(edit receiver)
+  expect not decodes(edit receiver)
+
+  receiver.add(0, 0, only_first(0, zeros))
+  expect receiver.add(0, 1, zeros) fails WrongScoreCount { .. }
+  expect not decodes(edit receiver)
+
+  receiver.add(0, 0, zeros)
+  expect decodes(edit receiver)
+  expect decodes(edit receiver, 49)
+  expect not decodes(edit receiver, 49)
 }
