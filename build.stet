@@ -69,6 +69,7 @@ pub fn build(seed: Int, payload_bits: Size, parity_bits: Size, extra_bits: Size)
   proved require parity_bits >= least_parity_bits(payload_bits)
   claim has_no_squares(result.layers, result.width) and is_laid_out(result)
   claim result.payload_bits == payload_bits and result.check_count == parity_bits + extra_bits
+  claim result.core_bits() <= payload_bits + parity_bits
 
   var rng = random.new(seed)
   var draft = build_core(edit rng, payload_bits, min(parity_bits, most_core_bits(payload_bits)))

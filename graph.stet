@@ -90,6 +90,13 @@ pub spec fn Graph.is_valid(self, block: [Bool]) -> Bool {
   }
 }
 
+// The core is the start of a block: the payload, and the parity of the core's layers.
+pub spec fn Graph.core_bits(self) -> Int { @payload_bits + @core_layers * @width }
+
+pub spec fn Graph.core_is_heard(self, totals: [Int]) -> Bool {
+  every at, total in totals { at >= @core_bits() or total != 0 }
+}
+
 // Says that no two checks share two bits, in terms of the edges. A layer can meet a column only
 // once, and two layers that meet in two columns have to pair up their lanes differently in each.
 pub spec fn has_no_squares(layers: [Layer], width: Width) -> Bool {

@@ -55,6 +55,7 @@ pub fn Code.new(seed: Int, payload_bits: Size, parity_bits: Size, extra_bits: Si
     result.payload_bits() == payload_bits and result.check_count() == parity_bits + extra_bits
   }
 
+  claim if succeeds { result.core_bits() <= payload_bits + parity_bits }
   claim succeeds == is_enough_parity(payload_bits, parity_bits)
 
   // A refusal names the least parity that would be accepted.
@@ -106,6 +107,10 @@ pub fn Code.encode(self, payload: [Bool]) -> List<Bool> fails WrongPayloadSize {
 // For claims: the list that `bits_in` returns, and whether every check holds for a block.
 pub spec fn Code.covered(self, check: Int) -> [Int] { @graph.covered(check) }
 pub spec fn Code.is_valid(self, block: [Bool]) -> Bool { @graph.is_valid(block) }
+
+// For claims: the start of a block that's sure to decode by itself. It has none of the extra
+// parity.
+pub spec fn Code.core_bits(self) -> Int { @graph.core_bits() }
 
 // No two checks share more than one bit.
 pub proof fn checks_share_one_bit(code: Code, first: Int, second: Int, left: Int, right: Int) {
@@ -227,6 +232,11 @@ pub fn Receiver.decode(self, max_rounds: Size = default_max_rounds) -> Outcome {
     result is :decoded(found) and found.block == heard and found.rounds == 0
   }
 
+  // Nor is it refused for want of its extra parity.
+  claim every block: List<Bool> {
+    if @code.is_valid(block) and @agrees_with(block) and @has_core() { result is :decoded(_) }
+  }
+
   // The exceptions are sums, which only overflow after 2^56 scores, or with that many edges.
   claim never panics except [min_sum.Evidence.of, prelude.Int.abs, min_sum.message_count]
   claim terminates
@@ -242,6 +252,15 @@ pub fn Receiver.decode(self, max_rounds: Size = default_max_rounds) -> Outcome {
     prove Sent { graph: @code.graph.value, block }.explains(@code.graph.value, @totals)
   }
 
+  prove every block: List<Bool> {
+    if @code.is_valid(block) and @agrees_with(block) and @has_core() {
+      every check in 0..@code.check_count() { @code.graph.holds(check, proposal.signs) }
+    }
+  } by {
+    prove Sent { graph: @code.graph.value, block }.explains(@code.graph.value, @totals)
+    valid_if_all_hold(@code.graph.value, proposal.signs, block)
+  }
+
   unmet_checks = guess.unmet_checks(@code.graph.value, proposal.signs)
   if unmet_checks.is_empty() { return decoded(@code, proposal.signs, proposal.rounds) }
   :stuck(Stuck { unmet_checks, guess: proposal.signs })
@@ -251,6 +270,9 @@ pub fn Receiver.decode(self, max_rounds: Size = default_max_rounds) -> Outcome {
 pub spec fn Receiver.agrees_with(self, block: [Bool]) -> Bool {
   block.size == @totals.size and every at, total in @totals { agrees(total, block[at]) }
 }
+
+// For claims: there's evidence for each of the first `core_bits`.
+pub spec fn Receiver.has_core(self) -> Bool { @code.graph.core_is_heard(@totals) }
 
 simd fn signs_of(totals: [Int]) -> List<Score> {
   claim result.size == totals.size and every at, sign in result { sign == totals[at].sign() }

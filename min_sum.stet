@@ -2,7 +2,7 @@
 // each check tells each of its bits what the others imply, as surely as the least sure of them, and
 // the next layer hears of it at once. This only proposes a guess, which guess.stet then judges.
 
-part proofs/min_sum, proofs/right_guess, proofs/right_scores
+part proofs/min_sum, proofs/right_guess, proofs/right_scores, proofs/whole_core
 
 import masks
 import ./graph { Edge, Graph, Lane, Layer, has_no_repeats, has_no_squares, lanes }
@@ -48,6 +48,10 @@ pub fn propose(graph: Graph, totals: [Int], max_rounds: Size) -> Proposal {
     if sent.explains(graph, totals) { all_agree(result.signs, sent.block) }
   }
 
+  claim every sent: Sent {
+    if sent.explains(graph, totals) and graph.core_is_heard(totals) { not result.signs.has(0) }
+  }
+
   claim never panics except [Evidence.of, prelude.Int.abs, message_count]
 
   proof layout.edges_are_inside(graph)
@@ -64,6 +68,8 @@ pub fn propose(graph: Graph, totals: [Int], max_rounds: Size) -> Proposal {
   active = List.filled_by(heard.size, at => at).filter(at => heard[at] != 0)
   var messages = List.filled(message_count(graph.layers, active), [i16(0); lanes])
   proof starts_sound(graph, totals, active, scale.discount, beliefs, messages)
+  proof starts_finished(graph, totals, beliefs, guess, heard)
+  spec first_guess = guess
   var rounds = 0
   while rounds < max_rounds
       and active.any(at => guess.unmet_lanes(graph.layers[at]) & heard[at] != 0) {
@@ -72,6 +78,12 @@ pub fn propose(graph: Graph, totals: [Int], max_rounds: Size) -> Proposal {
     invariant messages.size == first_message(graph.layers, active, active.size)
       and beliefs.is_whole()
     invariant has_signs(guess, beliefs, beliefs.columns.size)
+    invariant every sent: Sent {
+      if sent.explains(graph, totals) and graph.core_is_heard(totals) {
+        identical(guess, first_guess)
+      }
+    }
+
     invariant every sent: Sent {
       if sent.explains(graph, totals) {
         is_sound(sent, graph.layers, active, scale.discount, beliefs, messages)
@@ -108,7 +120,7 @@ pub fn message_count(layers: [Layer], active: [Int]) -> Size {
 // until its own bit of parity is heard, so a round skips the checks of parity that's held back.
 fn heard_lanes(graph: Graph, first_guess: Guess) -> List<u32> {
   proved require first_guess.has_columns(graph.column_count())
-  claim result.size == graph.layers.size
+  claim result.size == graph.layers.size and are_heard_lanes(result, graph, first_guess)
   claim never panics
 
   List.filled_by(graph.layers.size, at => {
@@ -126,11 +138,19 @@ fn fill_in_unheard(graph: Graph, heard: [u32], edit guess: Guess) {
     if sent.is_block_of(graph) and is_right(old guess, sent) { is_right(guess, sent) }
   }
 
+  claim if has_whole_core(graph, heard, old guess) { knows(guess, graph.column_count()) }
   claim never panics
 
   proof layout.edges_are_inside(graph)
   for at in graph.core_layers..graph.layers.size {
     invariant guess.has_columns(graph.column_count())
+    invariant if has_whole_core(graph, heard, old guess) {
+      knows(guess, graph.payload_columns() + at)
+    }
+
+    invariant every column, word in guess.unknown {
+      column < graph.payload_columns() + at or word == (old guess).unknown[column]
+    }
 
     spec before = guess
     layer = graph.layers[at]
@@ -438,6 +458,7 @@ inline fn unturned(word: u32, turn: u8) -> u32 {
 simd fn signs_of(graph: Graph, guess: Guess) -> List<i8> {
   proved require guess.has_columns(graph.column_count())
   claim are_signs_of(result, graph, guess)
+  claim if knows(guess, graph.column_count()) { not result.has(0) }
 
   ones = packed.unpack(graph, guess.ones)
   unknown = packed.unpack(graph, guess.unknown)
