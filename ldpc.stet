@@ -2,6 +2,8 @@
 
 pub module
 
+part proofs/ldpc
+
 import ./build
 import ./encode
 import ./graph { Graph, covers_once, has_no_squares, share_one_bit, valid_if_all_hold }
@@ -298,19 +300,38 @@ fn decoded(code: Code, signs: [Score], rounds: Size) -> Outcome {
 
 // Returns the bits of some bytes, with each byte's highest bit first.
 pub fn bits_of(bytes: [u8]) -> List<Bool> {
+  claim result.size == 8 * bytes.size and spells(bytes, result)
+
   List.filled_by(8 * bytes.size, at => bit_at(bytes, at))
 }
 
 internal inline fn bit_at(bytes: [u8], at: Size) -> Bool {
+  claim result == is_one(bytes, at)
+
   (bytes[at / 8] >> (7 - at % 8)) & 1 == 1
 }
 
 // Undoes `bits_of`. If the bits don't fill the last byte, the rest of it is 0.
 pub fn bytes_of(bits: [Bool]) -> List<u8> {
+  claim spells(result, bits)
+
   var bytes = List.filled(bits.size.ceil_div(8), u8(0))
-  for at, bit in bits { bytes[at / 8] |= u8(Int(bit)) << (7 - at % 8) }
+  for at, bit in bits {
+    invariant every each in 0..bits.size { is_one(bytes, each) == (each < at and bits[each]) }
+
+    proof sets_one_bit(bytes[at / 8], 7 - at % 8, bit)
+    bytes[at / 8] |= u8(Int(bit)) << (7 - at % 8)
+  }
+
   bytes
 }
+
+// For claims: the bytes have these bits, and there are no more bytes than that takes.
+pub spec fn spells(bytes: [u8], bits: [Bool]) -> Bool {
+  bytes.size == bits.size.ceil_div(8) and every at, bit in bits { bit == is_one(bytes, at) }
+}
+
+pub spec fn is_one(bytes: [u8], at: Int) -> Bool { has_bit32(bytes.get(at / 8) else 0, 7 - at % 8) }
 
 pub type Confidence = Score where it >= 0
 
