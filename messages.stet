@@ -4,9 +4,9 @@ pub module
 
 part receiver, sender
 
-import ./checksum { Label, checksum_bytes }
+import ./checksum { Label, checksum_bytes, is_seal }
 import ./ldpc { Code, Receiver, Score, TooLittleParity }
-import ./pieces { Piece, cut }
+import ./pieces { Piece, are_cut, cut }
 
 pub type BadPlan = no_bytes_per_block | no_bits_per_piece
 
@@ -35,6 +35,8 @@ NoSuchPiece is Shown {
 
 // What both ends agree on. It serves any number of messages, and copies of it share their memory.
 pub type Plan { terms: Terms, full: Format }
+  claim @full.byte_count > 0 and @full.keeps_to(@terms)
+  claim ldpc.is_enough_parity(8 * @full.byte_count + 32, @terms.parity_bits)
 
 // A block's piece 0 has its bytes, their checksum and `parity_bits` of parity. The pieces after
 // that share out `extra_bits` more, with `piece_bits` in each but the last.
@@ -45,6 +47,21 @@ pub fn Plan.new(
   extra_bits: Size,
   piece_bits: Size,
 ) -> Plan fails BadPlan | TooLittleParity {
+  spec payload_bits = 8 * block_bytes + 32
+  claim succeeds
+    == (block_bytes > 0 and piece_bits > 0 and ldpc.is_enough_parity(payload_bits, parity_bits))
+  claim if succeeds {
+    result.full.byte_count == block_bytes
+      and result.terms == Terms { seed, parity_bits, extra_bits, piece_bits }
+  }
+
+  // A refusal names the least parity that would be accepted.
+  claim if fails TooLittleParity(refusal) {
+    every bits: Size {
+      ldpc.is_enough_parity(payload_bits, bits) == (bits >= refusal.least_parity_bits)
+    }
+  }
+
   if block_bytes == 0 { fail BadPlan.no_bytes_per_block }
   if piece_bits == 0 { fail BadPlan.no_bits_per_piece }
   terms = Terms { seed, parity_bits, extra_bits, piece_bits }
@@ -56,8 +73,27 @@ data Terms { seed: Int, parity_bits: Size, extra_bits: Size, piece_bits: Size } 
 
 // How the blocks of one size are protected and sent.
 type Format { byte_count: Size, code: Code, pieces: Frozen<List<Piece>> }
+  claim @code.payload_bits() == 8 * @byte_count + 32
+  claim every piece in @pieces.value { piece.end() <= @code.block_bits() }
+  claim @pieces.value.first() is some(first)
+    and first.start == 0
+    and first.end() >= @code.core_bits()
+
+spec fn Format.keeps_to(self, terms: Terms) -> Bool {
+  @code.check_count() == terms.parity_bits + terms.extra_bits
+    and @pieces.value.size == 1 + terms.extra_bits.ceil_div(terms.piece_bits)
+    and are_cut(
+      @pieces.value,
+      @code.payload_bits() + terms.parity_bits,
+      terms.extra_bits,
+      terms.piece_bits,
+    )
+}
 
 fn Format.new(terms: Terms, byte_count: Size) -> Format fails TooLittleParity {
+  claim succeeds == ldpc.is_enough_parity(8 * byte_count + 32, terms.parity_bits)
+  claim if succeeds { result.byte_count == byte_count and result.keeps_to(terms) }
+
   payload_bits = 8 * (byte_count + checksum_bytes)
   code = Code(terms.seed, payload_bits, terms.parity_bits, terms.extra_bits)
   first_bits = payload_bits + terms.parity_bits
@@ -70,8 +106,13 @@ fn Format.new(terms: Terms, byte_count: Size) -> Format fails TooLittleParity {
 
 // What both ends know of one message. `last` is the same as `full` unless the last block is short.
 type Outline { number: Int, length: Size, full: Format, last: Format }
+  claim @full.byte_count > 0 and @last.pieces.value.size == @full.pieces.value.size
+  claim @length == (@length.ceil_div(@full.byte_count) - 1) * @full.byte_count + @last.byte_count
 
 fn Outline.new(plan: Plan, number: Int, length: Size) -> Outline {
+  claim result.number == number and result.length == length
+  claim identical(result.full, plan.full) and result.last.keeps_to(plan.terms)
+
   left_over = length % plan.full.byte_count
   if left_over == 0 {
     return Outline { number, length, full: plan.full, last: plan.full }
@@ -90,6 +131,17 @@ fn Outline.format(self, block: Size) -> read Format {
 
 fn Outline.label(self, block: Size) -> Label {
   Label { message_number: @number, message_length: @length, block }
+}
+
+spec fn Outline.share_of(self, message: [u8], block: Size) -> [u8] {
+  start = min(block * @full.byte_count, message.size)
+  message[start..min(start + @full.byte_count, message.size)]
+}
+
+// Says that every check holds for the bits, and that they start with the bytes and their checksum.
+spec fn carries(code: Code, label: Label, bits: [Bool], bytes: [u8]) -> Bool {
+  code.is_valid(bits)
+    and ldpc.spells(bytes + checksum.checksum(label, bytes), bits[..code.payload_bits()])
 }
 
 fn Outline.check_block(self, block: Int) fails NoSuchBlock {

@@ -42,6 +42,13 @@ pub fn cut(seed: Int, first_bits: Size, extra_bits: Size, piece_bits: Size) -> L
   })
 }
 
+// Returns the piece's share of a block, in the order sent.
+pub spec fn Piece.bits_from(self, block: [Bool]) -> [Bool] {
+  require @end() <= block.size
+
+  @order.map(offset => block.get(@start + offset) else false)
+}
+
 pub spec fn Piece.end(self) -> Int { @start + @order.size }
 
 // Says that the pieces lie end to end over the whole block, and that only the last may be short.
