@@ -2,7 +2,7 @@
 
 pub module
 
-part receiver, sender
+part receiver, sender, proofs/receiver
 
 import ./checksum { Label, checksum_bytes, is_seal }
 import ./ldpc { Code, Receiver, Score, TooLittleParity }

@@ -19,6 +19,8 @@ pub type Reason = nothing_heard | unmet_checks(List<Size>) | wrong_checksum
 
 // Gathers the evidence for one message.
 pub type MessageReceiver { outline: Outline, blocks: List<Block> }
+  claim @blocks.size == @outline.block_count()
+  claim every at, block in @blocks { block.suits(@outline.format(at), @outline.label(at)) }
 
 // Only an open block has scores.
 type Block = unheard | open(Evidence) | finished(List<u8>)
@@ -29,6 +31,9 @@ data Evidence { receiver: Receiver, times_heard: List<Int>, rejection: Rejection
 data Rejection { max_rounds: Size, reason: Reason }
 
 pub fn MessageReceiver.new(plan: Plan, number: Int, length: Size) -> MessageReceiver {
+  claim identical(result.outline, Outline(plan, number, length))
+  claim every block in result.blocks { block is :unheard }
+
   outline = Outline(plan, number, length)
   MessageReceiver { blocks: List.filled(outline.block_count(), Block.unheard), outline }
 }
@@ -42,6 +47,27 @@ pub fn MessageReceiver.piece_count(self) -> Size { @outline.piece_count() }
 // repeats add up. One for a finished block is ignored, and so is one whose scores are all 0.
 pub fn MessageReceiver.add(edit self, block: Int, piece: Int, scores: [Score])
     fails NoSuchBlock | NoSuchPiece | WrongScoreCount {
+  claim succeeds
+    == (0 <= block < @block_count()
+      and 0 <= piece < @piece_count()
+      and scores.size == @outline.format(block).pieces.value[piece].order.size)
+  claim if fails or not scores.any(score => score != 0) { identical(self, old self) }
+
+  // It changes no other block, and none that's finished. It finishes none either.
+  claim identical(@outline, old @outline) and every at, before in old @blocks {
+    identical(@blocks[at], before)
+      or (at == block and before is not :finished(_) and @blocks[at] is :open(_))
+  }
+
+  claim if succeeds and scores.any(score => score != 0) {
+    @blocks[block].has_added(
+      (old @blocks)[block],
+      piece,
+      @outline.format(block).pieces.value[piece],
+      scores,
+    )
+  }
+
   heard = @outline.piece(block, piece)
   expected = heard.order.size
   if scores.size != expected { fail WrongScoreCount { count: scores.size, expected } }
@@ -54,8 +80,28 @@ pub fn MessageReceiver.add(edit self, block: Int, piece: Int, scores: [Score])
 // Decodes the unfinished blocks, with at most `max_rounds` rounds for each. Returns the message if
 // that leaves none. A block isn't decoded again unless its scores or the limit have changed.
 pub fn MessageReceiver.attempt(edit self, max_rounds: Size = ldpc.default_max_rounds) -> Attempt {
+  claim identical(@outline, old @outline) and every at, before in old @blocks {
+    @blocks[at].was_judged(before, @outline.label(at), max_rounds)
+  }
+
+  claim match result {
+    :message(message) =>
+      (every block in @blocks { block is :finished(_) }) and message == joined(@blocks)
+    :unfinished(listed) => listed.size > 0 and lists_unfinished(listed, @blocks, @blocks.size)
+  }
+
   var unfinished = List<Unfinished>()
   for at, edit block in @blocks {
+    invariant lists_unfinished(unfinished, @blocks, at)
+    invariant every other, each in @blocks {
+      each.suits(@outline.format(other), @outline.label(other))
+        and if other < at {
+          each.was_judged((old @blocks)[other], @outline.label(other), max_rounds)
+        } else {
+          identical(each, (old @blocks)[other])
+        }
+    }
+
     reason = block.try_to_finish(@outline.label(at), max_rounds) else continue
     unfinished.push(Unfinished { block: at, reason, next_piece: block.next_piece() })
   }
@@ -66,6 +112,15 @@ pub fn MessageReceiver.attempt(edit self, max_rounds: Size = ldpc.default_max_ro
 
 // Returns a block's bytes, or none until an attempt has finished it.
 pub fn MessageReceiver.bytes_in(self, block: Int) -> [u8]? fails NoSuchBlock {
+  claim succeeds == (0 <= block < @block_count())
+  claim if succeeds {
+    if @blocks[block] is :finished(bytes) {
+      result is some(found) and found == bytes
+    } else {
+      result is none
+    }
+  }
+
   @outline.check_block(block)
   @blocks[block].bytes()
 }
@@ -76,6 +131,16 @@ fn Block.bytes(self) -> [u8]? {
 
 // Returns why the block is still unfinished, if it is.
 fn Block.try_to_finish(edit self, label: Label, max_rounds: Size) -> Reason? {
+  proved require @is_up_to_date(label)
+  claim @is_up_to_date(label) and @was_judged(old self, label, max_rounds) and result == @reason()
+
+  // It isn't decoded again with the same scores and limit.
+  claim if old self is :open(before)
+      and before.rejection is some(last)
+      and last.max_rounds == max_rounds {
+    judge never called
+  }
+
   if self is :unheard { return :nothing_heard }
   :open(evidence) = edit self else return none
   if evidence.rejection is some(last) and last.max_rounds == max_rounds { return last.reason }
@@ -93,6 +158,8 @@ fn Block.try_to_finish(edit self, label: Label, max_rounds: Size) -> Reason? {
 }
 
 fn Block.next_piece(self) -> Size {
+  claim @wants(result)
+
   :open(evidence) = self else return 0
   evidence.times_heard.find_min_by(times => times) else panic("every block has a piece 0")
 }
@@ -105,6 +172,17 @@ fn Evidence.new(format: Format) -> Evidence {
 }
 
 fn Evidence.add(edit self, number: Size, piece: Piece, scores: [Score]) {
+  claim identical(@receiver.code, old @receiver.code) and @rejection is none
+  claim @times_heard == (old @times_heard).with_item_at(number, (old @times_heard)[number] + 1)
+  claim every at, offset in piece.order {
+    @receiver.totals[piece.start + offset]
+      == (old @receiver.totals)[piece.start + offset] + scores[at]
+  }
+
+  claim every at, total in old @receiver.totals {
+    piece.start <= at < piece.end() or @receiver.totals[at] == total
+  }
+
   @receiver.add(piece.start, piece.unshuffled(scores)) catch _ { panic("a piece is in its block") }
   @times_heard[number] += 1
   @rejection = none
@@ -114,6 +192,14 @@ type Verdict = accepted(List<u8>) | rejected(Reason)
 
 // This is the only source of a block's bytes.
 fn judge(receiver: Receiver, label: Label, max_rounds: Size) -> Verdict {
+  claim match receiver.decode(max_rounds) {
+    :stuck(stuck) => result == :rejected(:unmet_checks(stuck.unmet_checks))
+    :decoded(found) => match result {
+      :accepted(bytes) => carries(receiver.code, label, found.block, bytes)
+      :rejected(reason) => reason is :wrong_checksum
+    }
+  }
+
   match receiver.decode(max_rounds) {
     :stuck(stuck) => :rejected(:unmet_checks(stuck.unmet_checks))
     :decoded(found) => {

@@ -1,0 +1,85 @@
+// Terms for the state of a message's blocks, and for what each call does to it.
+
+part of messages
+
+spec fn Block.suits(self, format: Format, label: Label) -> Bool {
+  :open(evidence) = self else return true
+  identical(evidence.receiver.code, format.code)
+    and evidence.times_heard.size == format.pieces.value.size
+    and @is_up_to_date(label)
+}
+
+// A rejection that's kept is what decoding again would give.
+spec fn Block.is_up_to_date(self, label: Label) -> Bool {
+  :open(evidence) = self else return true
+  last = evidence.rejection else return true
+  judge(evidence.receiver, label, last.max_rounds) == :rejected(last.reason)
+}
+
+spec fn Block.total(self, position: Int) -> Int {
+  if self is :open(evidence) { evidence.receiver.totals.get(position) else 0 } else { 0 }
+}
+
+spec fn Block.times_heard(self, piece: Int) -> Int {
+  if self is :open(evidence) { evidence.times_heard.get(piece) else 0 } else { 0 }
+}
+
+// Says that the piece was counted, and that each score was added to its own bit's total.
+spec fn Block.has_added(self, before: Block, number: Int, piece: Piece, scores: [Score]) -> Bool {
+  if before is :finished(_) { return identical(self, before) }
+  self is :open(evidence)
+    and scores.size == piece.order.size
+    and (every at, times in evidence.times_heard {
+      times == before.times_heard(at) + Int(at == number)
+    })
+    and (every at, offset in piece.order {
+      @total(piece.start + offset) == before.total(piece.start + offset) + scores[at]
+    })
+    and every at, total in evidence.receiver.totals {
+      piece.start <= at < piece.end() or total == before.total(at)
+    }
+}
+
+// Says that an open block is finished if `judge` accepts it, and otherwise keeps its evidence.
+spec fn Block.was_judged(self, before: Block, label: Label, max_rounds: Size) -> Bool {
+  :open(evidence) = before else return identical(self, before)
+  match judge(evidence.receiver, label, max_rounds) {
+    :accepted(bytes) => self is :finished(kept) and kept == bytes
+    :rejected(reason) => self is :open(kept)
+      and identical(kept, Evidence { ..evidence, rejection: Rejection { max_rounds, reason } })
+  }
+}
+
+spec fn Block.reason(self) -> Reason? {
+  match self {
+    :unheard => :nothing_heard
+    :open(evidence) => evidence.rejection?.reason
+    :finished(_) => none
+  }
+}
+
+// Says that every other piece was heard more often, or as often and comes later.
+spec fn Block.wants(self, piece: Size) -> Bool {
+  :open(evidence) = self else return piece == 0
+  piece < evidence.times_heard.size and every other, times in evidence.times_heard {
+    times > @times_heard(piece) or (times == @times_heard(piece) and other >= piece)
+  }
+}
+
+// Says that just the unfinished blocks below `end` are listed, in order.
+spec fn lists_unfinished(listed: [Unfinished], blocks: [Block], end: Int) -> Bool {
+  end <= blocks.size
+    and (every each in listed {
+      each.block < end
+        and blocks[each.block].reason() == each.reason
+        and blocks[each.block].wants(each.next_piece)
+    })
+    and (every at in 0..end {
+      blocks[at] is :finished(_) or any each in listed { each.block == at }
+    })
+    and every at in 1..listed.size { listed[at - 1].block < listed[at].block }
+}
+
+spec fn joined(blocks: [Block]) -> [u8] {
+  blocks.flat_map(block => if block is :finished(bytes) { bytes } else { [] })
+}
