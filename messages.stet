@@ -2,11 +2,12 @@
 
 pub module
 
-part receiver, sender, proofs/receiver
+part receiver, sender, proofs/receiver, proofs/right_bytes
 
 import ./checksum { Label, checksum_bytes, is_seal }
 import ./ldpc { Code, Receiver, Score, TooLittleParity }
 import ./pieces { Piece, are_cut, cut }
+import ./sent { agrees, all_agree }
 
 pub type BadPlan = no_bytes_per_block | no_bits_per_piece
 
@@ -66,6 +67,16 @@ pub fn Plan.new(
   if piece_bits == 0 { fail BadPlan.no_bits_per_piece }
   terms = Terms { seed, parity_bits, extra_bits, piece_bits }
   Plan { terms, full: Format(terms, block_bytes) }
+}
+
+// For claims: the bytes of a message that go in one of its blocks.
+pub spec fn Plan.share_of(self, message: [u8], block: Size) -> [u8] {
+  share(message, @full.byte_count, block)
+}
+
+spec fn share(message: [u8], block_bytes: Size, block: Size) -> [u8] {
+  start = min(block * block_bytes, message.size)
+  message[start..min(start + block_bytes, message.size)]
 }
 
 // The part of a plan that's the same for blocks of any size.
@@ -134,13 +145,13 @@ fn Outline.label(self, block: Size) -> Label {
 }
 
 spec fn Outline.share_of(self, message: [u8], block: Size) -> [u8] {
-  start = min(block * @full.byte_count, message.size)
-  message[start..min(start + @full.byte_count, message.size)]
+  share(message, @full.byte_count, block)
 }
 
 // Says that every check holds for the bits, and that they start with the bytes and their checksum.
 spec fn carries(code: Code, label: Label, bits: [Bool], bytes: [u8]) -> Bool {
   code.is_valid(bits)
+    and code.payload_bits() == 8 * bytes.size + 32
     and ldpc.spells(bytes + checksum.checksum(label, bytes), bits[..code.payload_bits()])
 }
 

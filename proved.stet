@@ -1,6 +1,7 @@
 // Laws about several calls. This file is only here for its proofs, and users can't import it.
 
 import ./ldpc { Code, Outcome, Receiver, Score }
+import ./messages { MessageReceiver, MessageSender, Plan }
 
 // Sizes are either refused or built, whatever the seed. No list could hold a longer block.
 pub fn can_build(seed: Int, payload_bits: Size, parity_bits: Size, extra_bits: Size) -> Bool {
@@ -61,4 +62,60 @@ pub fn is_never_misled(
 
   outcome = receiver.decode(max_rounds)
   proof_only(not (are_right and outcome is :decoded(found) and found.payload != payload))
+}
+
+// Some scores for a piece. If there's a limit on rounds, an attempt follows them.
+pub data Arrival { block: Int, piece: Int, scores: List<Score>, max_rounds: Size? }
+
+// Scores that are right or 0 never give a wrong byte, whatever pieces and attempts come in whatever
+// order. If they include each block's piece 0 with no score of 0, they give the exact message.
+pub fn message_arrives(
+  plan: Plan,
+  number: Int,
+  message: List<u8>,
+  arrivals: [Arrival],
+  max_rounds: Size,
+) -> ProofOnly<Bool> {
+  claim succeeds and result
+
+  sender = MessageSender(plan, number, message)
+  var receiver = MessageReceiver(plan, number, message.size)
+  for done, arrival in arrivals {
+    invariant receiver.follows(sender, message)
+    invariant every earlier in arrivals[..done] {
+      if is_whole_first(earlier) { receiver.has_enough(earlier.block) }
+    }
+
+    // The law is only about pieces that exist, with scores that are right or 0.
+    bits = sender.piece(arrival.block, arrival.piece) catch _ { return proof_only(true) }
+    if not agree(arrival.scores, bits) { return proof_only(true) }
+
+    prove sender.agrees_with(arrival.block, arrival.piece, arrival.scores)
+    receiver.add(arrival.block, arrival.piece, arrival.scores)
+    if arrival.max_rounds is some(limit) { _ = receiver.attempt(limit) }
+  }
+
+  attempt = receiver.attempt(max_rounds)
+  spec has_first_pieces = every block in 0..sender.block_count() {
+    any arrival in arrivals { arrival.block == block and is_whole_first(arrival) }
+  }
+
+  spec blocks_are_right = every block in 0..receiver.block_count() {
+    if receiver.bytes_in(block) is some(bytes) { bytes == plan.share_of(message, block) }
+  }
+
+  proof_only(
+    blocks_are_right and match attempt {
+      :message(found) => found == message
+      :unfinished(_) => not has_first_pieces
+    }
+  )
+}
+
+fn agree(scores: [Score], bits: [Bool]) -> Bool {
+  scores.size == bits.size and every at, score in scores { score == 0 or (score < 0) == bits[at] }
+}
+
+spec fn is_whole_first(arrival: Arrival) -> Bool {
+  arrival.piece == 0 and not arrival.scores.has(0)
 }

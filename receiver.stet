@@ -27,6 +27,7 @@ type Block = unheard | open(Evidence) | finished(List<u8>)
 
 // `times_heard` has a count for each piece. `rejection` is kept until the scores change.
 data Evidence { receiver: Receiver, times_heard: List<Int>, rejection: Rejection? = none }
+  where receiver.code.payload_bits() % 8 == 0
 
 data Rejection { max_rounds: Size, reason: Reason }
 
@@ -68,6 +69,32 @@ pub fn MessageReceiver.add(edit self, block: Int, piece: Int, scores: [Score])
     )
   }
 
+  // Right scores keep it true to the sender, and a whole piece 0 is then enough for its block.
+  claim every sender: MessageSender {
+    every message: List<u8> {
+      if (old self).follows(sender, message) and sender.agrees_with(block, piece, scores) {
+        succeeds and @follows(sender, message) and every at in 0..@blocks.size {
+          if (old self).has_enough(at) or (at == block and piece == 0 and not scores.has(0)) {
+            @has_enough(at)
+          }
+        }
+      }
+    }
+  } by {
+    if succeeds and scores.any(score => score != 0) {
+      adding_stays_true(
+        @outline.format(block),
+        @outline.label(block),
+        (old @blocks)[block],
+        @blocks[block],
+        piece,
+        scores,
+        sender.bits(block),
+        @outline.share_of(message, block),
+      )
+    }
+  }
+
   heard = @outline.piece(block, piece)
   expected = heard.order.size
   if scores.size != expected { fail WrongScoreCount { count: scores.size, expected } }
@@ -88,6 +115,35 @@ pub fn MessageReceiver.attempt(edit self, max_rounds: Size = ldpc.default_max_ro
     :message(message) =>
       (every block in @blocks { block is :finished(_) }) and message == joined(@blocks)
     :unfinished(listed) => listed.size > 0 and lists_unfinished(listed, @blocks, @blocks.size)
+  }
+
+  // With right scores, it only returns the sender's message, and does once every block has enough.
+  claim every sender: MessageSender {
+    every message: List<u8> {
+      if (old self).follows(sender, message) {
+        @follows(sender, message) and match result {
+          :message(found) => found == message
+          :unfinished(_) => any at in 0..@blocks.size { not (old self).has_enough(at) }
+        }
+      }
+    }
+  } by {
+    prove every at, block in @blocks {
+      block.is_true_to(sender.bits(at), @outline.share_of(message, at))
+        and (block is :finished(_) or not (old self).has_enough(at))
+    } by {
+      judging_stays_true(
+        @outline.format(at),
+        @outline.label(at),
+        (old @blocks)[at],
+        block,
+        max_rounds,
+        sender.bits(at),
+        @outline.share_of(message, at),
+      )
+    }
+
+    if result is :message(_) { shares_join_up(@outline, message, @blocks) }
   }
 
   var unfinished = List<Unfinished>()
@@ -192,11 +248,25 @@ type Verdict = accepted(List<u8>) | rejected(Reason)
 
 // This is the only source of a block's bytes.
 fn judge(receiver: Receiver, label: Label, max_rounds: Size) -> Verdict {
+  require receiver.code.payload_bits() % 8 == 0
   claim match receiver.decode(max_rounds) {
     :stuck(stuck) => result == :rejected(:unmet_checks(stuck.unmet_checks))
     :decoded(found) => match result {
       :accepted(bytes) => carries(receiver.code, label, found.block, bytes)
       :rejected(reason) => reason is :wrong_checksum
+        and every bytes: List<u8> { not carries(receiver.code, label, found.block, bytes) }
+    }
+  }
+
+  // If no total is against the block that was sent, then its core is enough to get its bytes.
+  claim every bits: List<Bool> {
+    every bytes: List<u8> {
+      if carries(receiver.code, label, bits, bytes) and receiver.agrees_with(bits) {
+        match result {
+          :accepted(found) => found == bytes
+          :rejected(_) => not receiver.has_core()
+        }
+      }
     }
   }
 
@@ -204,6 +274,12 @@ fn judge(receiver: Receiver, label: Label, max_rounds: Size) -> Verdict {
     :stuck(stuck) => :rejected(:unmet_checks(stuck.unmet_checks))
     :decoded(found) => {
       sealed = ldpc.bytes_of(found.payload)
+      prove every original: List<u8> {
+        if carries(receiver.code, label, found.block, original) { is_seal(label, original, sealed) }
+      } by {
+        ldpc.bits_decide_bytes(found.payload, sealed, original + checksum.checksum(label, original))
+      }
+
       bytes = checksum.unseal(label, sealed) else return :rejected(:wrong_checksum)
       :accepted(bytes)
     }

@@ -13,7 +13,8 @@ spec fn Block.suits(self, format: Format, label: Label) -> Bool {
 spec fn Block.is_up_to_date(self, label: Label) -> Bool {
   :open(evidence) = self else return true
   last = evidence.rejection else return true
-  judge(evidence.receiver, label, last.max_rounds) == :rejected(last.reason)
+  judge(evidence.receiver, label, last.max_rounds) returns _
+    and judge(evidence.receiver, label, last.max_rounds) == :rejected(last.reason)
 }
 
 spec fn Block.total(self, position: Int) -> Int {
@@ -43,11 +44,12 @@ spec fn Block.has_added(self, before: Block, number: Int, piece: Piece, scores: 
 // Says that an open block is finished if `judge` accepts it, and otherwise keeps its evidence.
 spec fn Block.was_judged(self, before: Block, label: Label, max_rounds: Size) -> Bool {
   :open(evidence) = before else return identical(self, before)
-  match judge(evidence.receiver, label, max_rounds) {
-    :accepted(bytes) => self is :finished(kept) and kept == bytes
-    :rejected(reason) => self is :open(kept)
-      and identical(kept, Evidence { ..evidence, rejection: Rejection { max_rounds, reason } })
-  }
+  judge(evidence.receiver, label, max_rounds) returns _
+    and match judge(evidence.receiver, label, max_rounds) {
+      :accepted(bytes) => self is :finished(kept) and kept == bytes
+      :rejected(reason) => self is :open(kept)
+        and identical(kept, Evidence { ..evidence, rejection: Rejection { max_rounds, reason } })
+    }
 }
 
 spec fn Block.reason(self) -> Reason? {
