@@ -259,7 +259,6 @@ pub fn Receiver.decode(self, max_rounds: Size = default_max_rounds) -> Outcome {
       every check in 0..@code.check_count() { @code.graph.holds(check, proposal.signs) }
     }
   } by {
-    prove Sent { graph: @code.graph.value, block }.explains(@code.graph.value, @totals)
     valid_if_all_hold(@code.graph.value, proposal.signs, block)
   }
 
@@ -319,7 +318,6 @@ pub fn bytes_of(bits: [Bool]) -> List<u8> {
   for at, bit in bits {
     invariant every each in 0..bits.size { is_one(bytes, each) == (each < at and bits[each]) }
 
-    proof sets_one_bit(bytes[at / 8], 7 - at % 8, bit)
     bytes[at / 8] |= u8(Int(bit)) << (7 - at % 8)
   }
 

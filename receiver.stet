@@ -149,6 +149,8 @@ pub fn MessageReceiver.attempt(edit self, max_rounds: Size = ldpc.default_max_ro
   var unfinished = List<Unfinished>()
   for at, edit block in @blocks {
     invariant lists_unfinished(unfinished, @blocks, at)
+
+    // The blocks so far have been judged, and the rest are untouched.
     invariant every other, each in @blocks {
       each.suits(@outline.format(other), @outline.label(other))
         and if other < at {

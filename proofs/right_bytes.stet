@@ -70,11 +70,7 @@ proof fn adding_stays_true(
         or (before.total(position) == 0
           and (scores.has(0) or not piece.start <= position < piece.end())))
   } by {
-    if piece.start <= position < piece.end() {
-      prove piece.order.has(position - piece.start)
-      at = piece.order.find(position - piece.start) else 0
-      prove total == before.total(position) + scores[at] and agrees(scores[at], bits[position])
-    }
+    if piece.start <= position < piece.end() { prove piece.order.has(position - piece.start) }
   }
 }
 

@@ -61,8 +61,6 @@ proof fn layer_is_met(sent: Sent, guess: Guess, heard: [u32], at: Size) {
   } by {
     known_bits_are_right(sent, guess, edges, lane)
   }
-
-  share_no_bit(guess.unmet_lanes(sent.graph.layers[at]), heard[at])
 }
 
 proof fn known_bits_are_right(sent: Sent, guess: Guess, edges: [Edge], lane: Lane) {
@@ -78,10 +76,4 @@ proof fn known_bits_are_right(sent: Sent, guess: Guess, edges: [Edge], lane: Lan
   if edges.size > 0 {
     known_bits_are_right(sent, guess, edges[..edges.size - 1], lane)
   }
-}
-
-proof fn share_no_bit(a: u32, b: u32) {
-  claim if every lane in 0..32 { not (has_bit32(a, lane) and has_bit32(b, lane)) } {
-    a & b == 0
-  } by bits
 }
