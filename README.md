@@ -1,7 +1,84 @@
 # ldpc
-A Stet package that builds low-density parity-check codes, and repairs damaged blocks from integer confidence scores. Parity can be held back and sent later, adding to the evidence already gathered.
+A Stet package that sends messages of bytes over a link with noise and bursts, and hands them over only when they check out. It repairs damage from integer confidence scores, with low-density parity-check codes. Parity can be held back and sent later, adding to the evidence already gathered.
 
 Add it to a project with `stet add DIR scope/ldpc`, where DIR is this folder.
+
+## Sending a message
+```stet
+import scope/ldpc
+import scope/ldpc/messages { MessageReceiver, MessageSender, Plan }
+
+fn main() {
+  // Both ends make the same plan, and know each message's number and length.
+  plan = Plan(seed: 7, block_bytes: 124, parity_bits: 256, extra_bits: 768, piece_bits: 200)
+  text = "Low tide is at 06:40. ".repeat(10)
+  sender = MessageSender(plan, 1, text)
+  var receiver = MessageReceiver(plan, 1, text.size)
+
+  // A receiver never stops asking, so decide when to give up.
+  for _ in 0..20 {
+    match receiver.attempt() {
+      :message(bytes) => {
+        Console.print(bytes.utf8_lossy())
+        return
+      }
+      :unfinished(requests) => for request in requests {
+        bits = sender.piece(request.block, request.next_piece)
+
+        // A positive score says 0, a negative one says 1, and 0 says nothing. Here a burst wipes
+        // out a quarter of each piece.
+        var scores = ldpc.scores_of(bits, 20)
+        scores[..bits.size / 4].fill(0)
+        receiver.add(request.block, request.next_piece, scores)
+      }
+    }
+  }
+
+  Console.print("too damaged")
+}
+```
+
+A message is cut into blocks, numbered from 0, and the last may be short. A block's piece 0 has its bytes, a 32-bit checksum and its first parity. Pieces 1 onward share out its extra parity. Each piece's bits are shuffled, so that a burst acts like scattered damage. The same plan and message always give the same pieces.
+
+| Call | What it does |
+|-|-|
+| `Plan(seed, block_bytes, parity_bits, extra_bits, piece_bits)` | Makes a plan for any number of messages. It fails with `BadPlan` for 0 bytes per block or 0 bits per piece, and with `TooLittleParity`, which says how much would do. |
+| `MessageSender(plan, number, message)` | Encodes a message. |
+| `sender.piece(block, piece)` | Returns a piece's bits, in the order to send them. |
+| `MessageReceiver(plan, number, length)` | Starts gathering evidence for a message. |
+| `block_count()`, `piece_count()` | On either end, say how many blocks there are, and how many pieces each has. |
+| `receiver.add(block, piece, scores)` | Adds a score (`i8`, on any one scale) for each bit, in the order sent. Pieces may come in any order, and repeats add up. One for a finished block is ignored, and so is one whose scores are all 0. |
+| `receiver.attempt(max_rounds = 50)` | Decodes each unfinished block whose scores or limit have changed. A block is finished once every check holds and its checksum matches. Returns `:message` if all are, and otherwise `:unfinished`, which lists the rest. |
+| `receiver.bytes_in(block)` | Returns a finished block's bytes, or none. |
+
+Each block in that list has a `reason`: `:nothing_heard`, `:unmet_checks` with those that don't hold, or `:wrong_checksum`. Its `next_piece` is the one heard fewest times, and the lowest on a tie. A call that fails with `NoSuchBlock`, `NoSuchPiece` or `WrongScoreCount` changes nothing.
+
+The checksum also covers the block's number, and the message's number and length, so give each message its own number. A block that decodes wrongly has about 1 chance in 4 billion of matching it. It's no defense against someone who forges pieces.
+
+### Noise and bursts
+These are from bench/link.stet, which sends 1,000,000 bytes in 8,065 blocks by the plan above, and answers every request. Bits go as +1 or -1, and the noise is normal. A burst hits every piece, at a random place. **The exact message arrived each time.** The times are for both ends and the link, on one core.
+
+| Damage | Blocks finished by piece 0 | Most pieces for a block | Bits sent for each bit of message | Wrong decodings caught | Time |
+|-|-|-|-|-|-|
+| None | 8,065 | 1 | 1.29 | 0 | 0.3 s |
+| Noise of deviation 0.5 | 8,065 | 1 | 1.29 | 0 | 0.3 s |
+| Noise of deviation 0.6 | 2,784 | 2 | 1.42 | 1 | 0.5 s |
+| Noise of deviation 0.7 | 1 | 4 | 1.65 | 1 | 1.7 s |
+| Noise of deviation 0.8 | 1 | 6 | 1.91 | 1 | 3.5 s |
+| Noise of deviation 1.0 | 0 | 7 | 3.35 | 0 | 4.8 s |
+| Bursts of 64 bits scored 0 | 8,065 | 1 | 1.29 | 0 | 0.3 s |
+| Bursts of 16 inverted bits | 8,065 | 1 | 1.29 | 0 | 0.3 s |
+| Bursts of 32 inverted bits | 1,162 | 6 | 1.61 | 13 | 1.6 s |
+| Bursts of 64 inverted bits | 0 | 21 | 3.53 | 0 | 5.7 s |
+
+So score any stretch that you distrust as 0.
+
+From its first piece until it's finished, a block's scores take 8 bytes for each of its bits, including all of the extra parity. That's 130 MB if all 8,065 are open at once, so make attempts as a long message arrives.
+
+A plan builds a code, and each end builds another for a short last block. That takes under a millisecond for the plan above, but from seconds to minutes for blocks of several megabytes.
+
+## Single blocks
+Messages are built on these calls, which have no checksum and no shuffling.
 
 ```stet
 import scope/ldpc { Code, Receiver }
@@ -43,8 +120,8 @@ demo/main.stet does the same over a noisy link. Build it with `stet build demo/m
 | `receiver.decode(max_rounds = 50)` | Returns `:decoded`, with the payload and the whole block, or `:stuck`, with its last guess and the checks that don't hold for it. |
 | `bits_of`, `bytes_of`, `scores_of` | Convert bytes to bits and back, and bits to scores. |
 
-## A decoded payload can be wrong
-Damage can turn one valid block into another, and then every check holds for the wrong payload. **If a wrong payload would be costly, put a checksum in it.**
+### A decoded payload can be wrong
+Damage can turn one valid block into another, and then every check holds for the wrong payload. **If a wrong payload would be costly, send it as a message, or put a checksum in it.**
 
 With scattered noise that's rare. It's likeliest with a short block, with little of the parity sent, or with parity below about 3 × √payload, where each payload bit is in only two checks.
 
@@ -59,11 +136,11 @@ With scattered noise that's rare. It's likeliest with a short block, with little
 | 1,024 + 256 + 768 | 63 | 55 | 0 | 8 | 0 |
 | 4,096 + 512 | 143 | 36 | 84 | 23 | 0 |
 
-Shorter bursts can do it too, and so can those that start elsewhere. If your link has bursts:
+Shorter bursts can do it too, and so can those that start elsewhere. If your link has bursts, send messages, or else:
 - Score any stretch that you distrust as 0, since missing bits alone never give a wrong payload.
 - Send each piece's bits in a shuffled order that both ends know, and put the scores back in order before you add them. A burst is then like scattered noise.
 
-## How well it does
+### How well it does
 These are from bench/main.stet, with normal noise, on one core of a recent Xeon. Speeds count the payload only.
 
 | Payload + parity + extra | Eb/N0 | Bits flipped | Blocks | Stuck | Wrong | Decoding |
@@ -82,7 +159,15 @@ A million bits take about 0.1 s to build with plenty of parity, and 0.5 s with t
 Beliefs are 16 bits wide, so extra parity beyond a few thousand times the payload repairs less than it could.
 
 ## What's proved
-The claims are in ldpc.stet and proved.stet. They assume that memory doesn't run out, and that Stet's own libraries work as they say.
+The claims are in messages.stet, sender.stet, receiver.stet, ldpc.stet and proved.stet. They assume that memory doesn't run out, and that Stet's own libraries work as they say.
+
+**Messages,** for the calls that return
+- You get a block's bytes only if its scores decoded to bits for which every check holds and the checksum matches. Neither `add` nor `attempt` changes them afterwards, and the message is those bytes, in order.
+- The undamaged first pieces give the exact message, in any order, however weak their scores are and whatever the limit on rounds.
+- Scores that are all right or 0 never give a wrong byte, whatever pieces and attempts come in whatever order.
+- An attempt that doesn't return the message lists just the unfinished blocks, in order. Each has the reason that decoding it afresh would give, and the piece heard fewest times, the lowest on a tie.
+- Until a block is finished, each score is added to its own bit's total.
+- A plan, a block, a piece or a count of scores is refused just when it should be, and a refused piece changes nothing.
 
 **Building**
 - Any sizes with enough parity build a code of those sizes, for any seed, without a panic or an endless loop. That stops at blocks of 2^48 bits, which is all that a list can hold.
@@ -98,14 +183,19 @@ The claims are in ldpc.stet and proved.stet. They assume that memory doesn't run
 - Success is declared only when every check holds for the block that's returned, and the payload is the start of that block.
 - A failure lists exactly the checks that don't hold for the guess that comes with it, and there's at least one.
 - A complete, undamaged block decodes to its exact payload, however weak its scores are and whatever the limit on rounds. Encoding it, adding its scores and decoding them can't panic.
+- An undamaged block also decodes without its extra parity, or with any part of it.
 - Scores that are all right or 0 never give a wrong payload, or a wrong bit in a stuck guess, however they're split up and repeated. That doesn't say how many missing bits are recovered.
 - Decoding runs at most `max_rounds` rounds, even if it's stuck, and a success reports how many it ran.
 - `decode` always ends. It can't panic on any scores, apart from what the proof leaves out: the totals' magnitudes, their sum, and the count of the code's edges. Those are checked at run time, and would take 2^56 scores or edges to overflow.
 
 ## What's only tested
-- That damage is repaired, that extra parity helps, and that a block decodes without its extra parity. Each layer's update is proved to follow the min-sum rule, but the whole decoder is only compared with a plain version.
+- That messages get through noise and bursts, and how quickly.
+- That the checksum is a CRC-32C which notices wrong bytes and stray pieces. The proofs take it as it's written.
+- That pieces are shuffled, and stay the same from one version to the next.
+- That an attempt doesn't decode an unchanged block again, and that the calls on messages don't panic.
+- That damage is repaired, and that extra parity helps. Each layer's update is proved to follow the min-sum rule, but the whole decoder is only compared with a plain version.
 - That right scores don't spoil a noisy block that decodes, however they pile up. The proofs cover the scores' signs through scaling, but not their strengths.
 - How much damage it takes to get a wrong payload, including the table of bursts.
 - How many bits a check covers, and that the least parity is quick to build.
 - That a seed gives the same code from one version to the next, and that asking for more extra parity doesn't change the earlier bits.
-- That `bits_in` and repeated calls of `add` don't panic on valid arguments, and the three conversions.
+- That `bits_in` and repeated calls of `add` don't panic on valid arguments, and `scores_of`. `bits_of` and `bytes_of` are proved to keep every bit.

@@ -110,8 +110,7 @@ pub fn Code.encode(self, payload: [Bool]) -> List<Bool> fails WrongPayloadSize {
 pub spec fn Code.covered(self, check: Int) -> [Int] { @graph.covered(check) }
 pub spec fn Code.is_valid(self, block: [Bool]) -> Bool { @graph.is_valid(block) }
 
-// For claims: the start of a block that's sure to decode by itself. It has none of the extra
-// parity.
+// For claims: the start of a block that's sure to decode by itself. It has no extra parity.
 pub spec fn Code.core_bits(self) -> Int { @graph.core_bits() }
 
 // No two checks share more than one bit.

@@ -1,5 +1,4 @@
-// Shows that if the whole core is heard and no score is wrong, then there's nothing for a round to
-// do.
+// Shows that if the whole core is heard and no score is wrong, then no round is needed.
 
 part of min_sum
 
