@@ -2,7 +2,7 @@
 
 pub module
 
-part proofs/ldpc
+part measurements, proofs/ldpc
 
 import ./build
 import ./encode
@@ -187,11 +187,27 @@ pub fn Receiver.add(edit self, start: Int, scores: [Score]) fails OutsideBlock {
     total == (old @totals)[at] + if succeeds { scores.get(at - start) else 0 } else { 0 }
   }
 
-  if start < 0 or start > @totals.size - scores.size {
-    fail OutsideBlock { start, count: scores.size, block_bits: @totals.size }
-  }
-
+  @check_fit(start, scores.size)
   for at, score in scores { @totals[start + at] += score }
+}
+
+// Adds a measurement for each bit from position `start` on. A positive one says 0, a negative one
+// says 1, and 0 or NaN says nothing.
+//
+// Each counts as a score of the measurement times the gain, rounded with halves going away from 0,
+// and limited to 127 either way. The gain has to be finite and above 0.
+pub fn Receiver.add_measurements(edit self, start: Int, measurements: [F64], gain: F64)
+    fails OutsideBlock | BadGain {
+  @check_fit(start, measurements.size)  // This is named ahead of a bad gain.
+  @add(start, measured_scores(measurements, gain))
+}
+
+fn Receiver.check_fit(self, start: Int, count: Size) fails OutsideBlock {
+  claim succeeds == (0 <= start and start + count <= @totals.size)
+
+  if start < 0 or start > @totals.size - count {
+    fail OutsideBlock { start, count, block_bits: @totals.size }
+  }
 }
 
 pub const default_max_rounds = 50

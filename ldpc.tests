@@ -13,4 +13,5 @@ test "each failure explains itself" {
     == "the payload has 39 bits, but the code is for 40"
   expect "{OutsideBlock { start: 39, count: 2, block_bits: 40 }}"
     == "2 scores from position 39 don't fit in a block of 40 bits"
+  expect "{BadGain { gain: -2.5 }}" == "the gain is -2.5, but it has to be finite and above 0"
 }
