@@ -5,7 +5,7 @@ pub module
 part receiver, sender, proofs/receiver, proofs/right_bytes
 
 import ./checksum { Label, checksum_bytes, is_seal }
-import ./ldpc { Code, Receiver, Score, TooLittleParity }
+import ./ldpc { BadGain, Code, Receiver, Score, TooLittleParity }
 import ./pieces { Piece, are_cut, cut }
 import ./sent { agrees, all_agree }
 

@@ -96,12 +96,30 @@ pub fn MessageReceiver.add(edit self, block: Int, piece: Int, scores: [Score])
   }
 
   heard = @outline.piece(block, piece)
-  expected = heard.order.size
-  if scores.size != expected { fail WrongScoreCount { count: scores.size, expected } }
+  check_count(heard, scores.size)
   if scores.all(score => score == 0) { return }
 
   if @blocks[block] is :unheard { @blocks[block] = :open(Evidence(@outline.format(block))) }
   if edit @blocks[block] is :open(evidence) { evidence.add(piece, heard, scores) }
+}
+
+// Adds a measurement for each bit of a piece, in the order sent. They count as scores in the way
+// that `Receiver.add_measurements` describes. A bad gain is refused even for a finished block.
+pub fn MessageReceiver.add_measurements(
+  edit self,
+  block: Int,
+  piece: Int,
+  measurements: [F64],
+  gain: F64,
+) fails NoSuchBlock | NoSuchPiece | WrongScoreCount | BadGain {
+  // What `add` would refuse is named ahead of a bad gain.
+  check_count(@outline.piece(block, piece), measurements.size)
+  @add(block, piece, ldpc.measured_scores(measurements, gain))
+}
+
+fn check_count(piece: Piece, count: Size) fails WrongScoreCount {
+  expected = piece.order.size
+  if count != expected { fail WrongScoreCount { count, expected } }
 }
 
 // Decodes the unfinished blocks, with at most `max_rounds` rounds for each. Returns the message if

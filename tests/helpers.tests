@@ -43,6 +43,16 @@ pub fn noisy_scores(bits: [Bool], noise: F64, seed: Int) -> List<Score> {
   })
 }
 
+// Works out a measurement's score the slow way, by counting the halves that it reaches.
+pub fn plain_score(measurement: F64, gain: F64) -> Score {
+  var score = i8(0)
+  while score < 127 and measurement * gain >= F64(score) + 0.5 { score += 1 }
+  while -127 < score <= 0 and measurement * gain <= F64(score) - 0.5 { score -= 1 }
+  score
+}
+
+expect plain_score(1.0, 0.5) == 1 and plain_score(-1.0, 0.5) == -1
+
 pub fn receive(code: Code, scores: [Score]) -> Receiver {
   var receiver = Receiver(code)
   receiver.add(0, scores)

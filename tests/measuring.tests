@@ -1,4 +1,5 @@
 import ldpc { BadGain, Code, OutsideBlock, Receiver }
+import ./helpers { plain_score }
 
 const infinity = F64.infinity()
 const tiniest = F64.from_bits(1)
@@ -44,10 +45,7 @@ test "the least and the greatest gains are accepted" {
 
 test "a measurement counts for as many halves as it reaches" (measurement: F64, gain: F64) {
   if 0.0 < gain < infinity {
-    halves = List.filled_by(127, at => F64(at) + 0.5)
-    scaled = measurement * gain
-    expect counted([measurement], gain)
-      == [halves.count(half => scaled >= half) - halves.count(half => scaled <= -half)]
+    expect counted([measurement], gain)[0] == plain_score(measurement, gain)
   } else {
     expect counted([measurement], gain) fails BadGain { .. }
   }

@@ -5,7 +5,7 @@ import crc
 import ldpc { Code, Receiver, Score }
 import random
 import ldpc/messages { Attempt, MessageReceiver, MessageSender, Reason, Unfinished }
-import ./helpers { clean_scores, noisy_scores }
+import ./helpers { clean_scores, noisy_scores, plain_score }
 import ./links { PlanRecipe }
 
 data PlainBlock {
@@ -81,8 +81,14 @@ type Link = clean | inverted | noisy | patchy | silent | all_zeros
 type Step = give(Gift) | attempt(Rounds)
 type Rounds = Int where 0 <= it <= 3
 
-// Piece 0 is favored, since little finishes without it.
-data Gift { block: u8, piece: u8?, link: Link }
+// Piece 0 is favored, since little finishes without it. With a gain, it goes as measurements.
+data Gift { block: u8, piece: u8?, link: Link, gain: Gain? }
+
+table Gain | value: F64 {
+  faint    | 0.5
+  usual    | 30.0
+  loud     | 200.0
+}
 
 fn Link.carry(self, bits: [Bool], seed: Int) -> List<Score> {
   var rng = random.new(seed)
@@ -116,8 +122,15 @@ test "both ends agree with the plain version" (
         bits = sender.piece(at, piece)
         expect bits == block.positions[piece].map(position => block.sent[position])
 
-        scores = gift.link.carry(bits, seed)
-        receiver.add(at, piece, scores)
+        var scores = gift.link.carry(bits, seed)
+        if gift.gain is some(gain) {
+          measurements = scores.map(score => F64(score) / 24.0)
+          receiver.add_measurements(at, piece, measurements, gain.value)
+          scores = measurements.map(measurement => plain_score(measurement, gain.value))
+        } else {
+          receiver.add(at, piece, scores)
+        }
+
         if scores.any(score => score != 0) { block.heard.push((piece, scores)) }
       }
       :attempt(rounds) => expect receiver.attempt(rounds) == plain_attempt(edit blocks, rounds)

@@ -1,0 +1,71 @@
+import ldpc { BadGain }
+import ldpc/messages { NoSuchBlock, NoSuchPiece, Unfinished, WrongScoreCount }
+import ./links { counting, listed, undamaged, usual_receiver, usual_sender }
+
+fn first_piece(block: Int, level: F64) -> List<F64> {
+  usual_sender().piece(block, 0).map(bit => if bit { -level } else { level })
+}
+
+fn unheard(block: Size) -> Unfinished {
+  Unfinished { block, reason: :nothing_heard, next_piece: 0 }
+}
+
+test "measurements and scores make up a message" {
+  var receiver = usual_receiver()
+  for block, level in [0.8, 1000.0, F64.nan()] {
+    receiver.add_measurements(block, 0, first_piece(block, level), gain: 24.0)
+  }
+
+  expect listed(receiver.attempt()) == [unheard(2)]
+
+  receiver.add(2, 0, undamaged(usual_sender(), 2))
+  expect receiver.attempt() == :message(counting())
+}
+
+test "a piece whose measurements all round to 0 isn't heard, however often it comes" {
+  faint = first_piece(0, 0.02)
+  var receiver = usual_receiver()
+  for _ in 0..5 { receiver.add_measurements(0, 0, faint, 24.0) }
+  expect listed(receiver.attempt())[0] == unheard(0)
+}
+
+test "measurements for a finished block are ignored" {
+  var receiver = usual_receiver()
+  for level in [0.8, -1000.0] {
+    receiver.add_measurements(0, 0, first_piece(0, level), 24.0)
+    _ = receiver.attempt()
+    expect receiver.bytes_in(0) == counting(124)
+  }
+}
+
+test "a bad gain is named last, even for a finished block, and no refusal changes anything" {
+  var receiver = usual_receiver()
+  receiver.add_measurements(0, 0, first_piece(0, 0.8), 24.0)
+  _ = receiver.attempt()
+
+  ones = List.filled(1280, 1.0)
+  bad_gain = each(0.0, -24.0, F64.infinity(), F64.nan())
+  for gain in [bad_gain, 24.0] {
+    expect receiver.add_measurements(3, 0, ones, gain) fails NoSuchBlock {
+      block: 3,
+      block_count: 3,
+    }
+
+    expect receiver.add_measurements(1, 5, ones, gain) fails NoSuchPiece {
+      piece: 5,
+      piece_count: 5,
+    }
+
+    expect receiver.add_measurements(1, 0, ones[1..], gain) fails WrongScoreCount {
+      count: 1279,
+      expected: 1280,
+    }
+  }
+
+  for block in 0..2 {
+    expect receiver.add_measurements(block, 0, ones, bad_gain) fails BadGain { .. }
+  }
+
+  expect listed(receiver.attempt()) == [unheard(1), unheard(2)]
+  expect receiver.bytes_in(0) == counting(124)
+}
