@@ -1,32 +1,33 @@
 // Sends a message over a damaged link, and answers every request until it arrives.
 //
-// Usage: link NOISE ERASED_BITS INVERTED_BITS LENGTH
+// Usage: link scores|measurements NOISE ERASED_BITS INVERTED_BITS LENGTH
 //
+// The first word says what the receiver is given, which shouldn't change anything but the time.
 // NOISE is the deviation of the normal noise on bits that are sent as 1 or -1. Every piece also has
 // a run of ERASED_BITS scored as 0, and one of INVERTED_BITS, each at a random place.
 
-import ldpc { Score }
 import random { Rng }
 import ldpc/messages { MessageReceiver, MessageSender, Plan }
 
-data Link { noise: F64, erased_bits: Size, inverted_bits: Size }
+const gain = 24.0
 
-fn Link.carry(self, bits: [Bool], edit rng: Rng) -> List<Score> {
-  var scores = bits.map(bit => {
-    level = (if bit { -1.0 } else { 1.0 }) + @noise * rng.normal()
-    i8((24.0 * level).round().to_int_clamped(-127, 127))
-  })
+type Form = scores | measurements
+data Link { form: Form, noise: F64, erased_bits: Size, inverted_bits: Size }
 
-  scale_a_run(edit scores, @erased_bits, 0, edit rng)
-  scale_a_run(edit scores, @inverted_bits, -1, edit rng)
-  scores
+fn Link.carry(self, bits: [Bool], edit rng: Rng) -> List<F64> {
+  var levels = bits.map(bit => (if bit { -1.0 } else { 1.0 }) + @noise * rng.normal())
+  scale_a_run(edit levels, @erased_bits, 0.0, edit rng)
+  scale_a_run(edit levels, @inverted_bits, -1.0, edit rng)
+  levels
 }
 
-fn scale_a_run(edit scores: [Score], run_bits: Size, factor: i8, edit rng: Rng) {
-  size = min(run_bits, scores.size)
-  start = rng.between(0, scores.size - size)
-  for edit score in scores[start..start + size] { score *= factor }
+fn scale_a_run(edit levels: [F64], run_bits: Size, factor: F64, edit rng: Rng) {
+  size = min(run_bits, levels.size)
+  start = rng.between(0, levels.size - size)
+  for edit level in levels[start..start + size] { level *= factor }
 }
+
+fn score_by_hand(level: F64) -> i8 { i8((gain * level).round().to_int_clamped(-127, 127)) }
 
 fn measure(link: Link, length: Size) {
   message = List.filled_by(length, at => u8(at % 251))
@@ -40,7 +41,12 @@ fn measure(link: Link, length: Size) {
     wrong_checksums += blocks.count(each => each.reason is :wrong_checksum)
     for each in blocks {
       bits = sender.piece(each.block, each.next_piece)
-      receiver.add(each.block, each.next_piece, link.carry(bits, edit rng))
+      levels = link.carry(bits, edit rng)
+      match link.form {
+        :scores => receiver.add(each.block, each.next_piece, levels.map(score_by_hand))
+        :measurements => receiver.add_measurements(each.block, each.next_piece, levels, gain)
+      }
+
       sent_bits += bits.size
     }
   }
@@ -52,16 +58,17 @@ fn measure(link: Link, length: Size) {
 }
 
 fn usage() -> u8 {
-  Log.line("usage: link NOISE ERASED_BITS INVERTED_BITS LENGTH")
+  Log.line("usage: link scores|measurements NOISE ERASED_BITS INVERTED_BITS LENGTH")
   2
 }
 
 fn main() -> u8 {
   args = Env.args()
-  if args.size != 4 { return usage() }
-  noise = args[0].to_float() else return usage()
-  sizes = args[1..].filter_map(arg => Size.of(try arg.to_int()))
+  if args.size != 5 { return usage() }
+  form = Form.from_name(args[0]) else return usage()
+  noise = args[1].to_float() else return usage()
+  sizes = args[2..].filter_map(arg => Size.of(try arg.to_int()))
   [erased_bits, inverted_bits, length] = sizes else return usage()
-  measure(Link { noise, erased_bits, inverted_bits }, length)
+  measure(Link { form, noise, erased_bits, inverted_bits }, length)
   0
 }
