@@ -198,6 +198,16 @@ pub fn Receiver.add(edit self, start: Int, scores: [Score]) fails OutsideBlock {
 // and limited to 127 either way. The gain has to be finite and above 0.
 pub fn Receiver.add_measurements(edit self, start: Int, measurements: [F64], gain: F64)
     fails OutsideBlock | BadGain {
+  spec fits = 0 <= start and start + measurements.size <= (old @code).block_bits()
+  claim if not fits { fails OutsideBlock } else if is_gain(gain) { succeeds } else { fails BadGain }
+  claim if fails { identical(self, old self) }
+
+  spec scores = measurements.map(each => measured_score(each, gain))
+  claim identical(@code, old @code)
+  claim if succeeds {
+    every at, total in @totals { total == (old @totals)[at] + (scores.get(at - start) else 0) }
+  }
+
   @check_fit(start, measurements.size)  // This is named ahead of a bad gain.
   @add(start, measured_scores(measurements, gain))
 }

@@ -112,6 +112,35 @@ pub fn MessageReceiver.add_measurements(
   measurements: [F64],
   gain: F64,
 ) fails NoSuchBlock | NoSuchPiece | WrongScoreCount | BadGain {
+  claim if not 0 <= block < @block_count() {
+    fails NoSuchBlock
+  } else if not 0 <= piece < @piece_count() {
+    fails NoSuchPiece
+  } else if measurements.size != @outline.format(block).pieces.value[piece].order.size {
+    fails WrongScoreCount
+  } else if not ldpc.is_gain(gain) {
+    fails BadGain
+  } else {
+    succeeds
+  }
+
+  // The rest is what `add` claims for their scores.
+  spec scores = measurements.map(each => ldpc.measured_score(each, gain))
+  claim if fails or not scores.any(score => score != 0) { identical(self, old self) }
+  claim identical(@outline, old @outline) and every at, before in old @blocks {
+    identical(@blocks[at], before)
+      or (at == block and before is not :finished(_) and @blocks[at] is :open(_))
+  }
+
+  claim if succeeds and scores.any(score => score != 0) {
+    @blocks[block].has_added(
+      (old @blocks)[block],
+      piece,
+      @outline.format(block).pieces.value[piece],
+      scores,
+    )
+  }
+
   // What `add` would refuse is named ahead of a bad gain.
   check_count(@outline.piece(block, piece), measurements.size)
   @add(block, piece, ldpc.measured_scores(measurements, gain))
