@@ -1,18 +1,16 @@
 // Sends a message over a noisy link, and asks for more parity until it gets through.
 
-import ldpc { Code, Receiver, Score }
+import ldpc { Code, Receiver }
 import random { Rng }
 
 const message = "Low tide is at 06:40. Bring the small boat round to the north jetty."
 const piece_bits = 128
+const gain = 24.0
 
-// The link sends a 0 as +1 volt and a 1 as -1 volt. What's measured at the far end makes a good
-// score, since a level that's near 0 could have been either.
-fn over_the_link(bits: [Bool], edit rng: Rng) -> List<Score> {
-  bits.map(bit => {
-    volts = (if bit { -1.0 } else { 1.0 }) + 0.75 * rng.normal()
-    i8((24.0 * volts).round().to_int_clamped(-127, 127))
-  })
+// The link sends a 0 as +1 volt and a 1 as -1 volt. What's measured at the far end also says how
+// sure to be, since a level that's near 0 could have been either.
+fn over_the_link(bits: [Bool], edit rng: Rng) -> List<F64> {
+  bits.map(bit => (if bit { -1.0 } else { 1.0 }) + 0.75 * rng.normal())
 }
 
 fn readable(bits: [Bool]) -> Text {
@@ -28,8 +26,8 @@ fn main() -> u8 {
 
   var rng = random.new(1), receiver = Receiver(code), sent = payload.size + piece_bits
   first = over_the_link(block[..sent], edit rng)
-  receiver.add(0, first)
-  Console.print("Heard:   {readable(first[..payload.size].map(score => score < 0))}")
+  receiver.add_measurements(0, first, gain)
+  Console.print("Heard:   {readable(first[..payload.size].map(volts => volts < 0.0))}")
   loop {
     match receiver.decode() {
       :decoded(decoded) => {
@@ -45,7 +43,7 @@ fn main() -> u8 {
     }
 
     if sent == block.size { return 1 }
-    receiver.add(sent, over_the_link(block[sent..sent + piece_bits], edit rng))
+    receiver.add_measurements(sent, over_the_link(block[sent..sent + piece_bits], edit rng), gain)
     sent += piece_bits
   }
 }
