@@ -1,5 +1,5 @@
 # ldpc
-A Stet package that sends messages of bytes over a link with noise and bursts, and hands them over only when they check out. It repairs damage from integer confidence scores, with low-density parity-check codes. Parity can be held back and sent later, adding to the evidence already gathered.
+A Stet package that sends messages of bytes over a link with noise and bursts, and hands them over only when they check out. It repairs damage from integer confidence scores or a radio's measurements, with low-density parity-check codes. Parity can be held back and sent later, adding to the evidence already gathered.
 
 Add it to a project with `stet add DIR scope/ldpc`, where DIR is this folder.
 
@@ -48,12 +48,53 @@ A message is cut into blocks, numbered from 0, and the last may be short. A bloc
 | `MessageReceiver(plan, number, length)` | Starts gathering evidence for a message. |
 | `block_count()`, `piece_count()` | On either end, say how many blocks there are, and how many pieces each has. |
 | `receiver.add(block, piece, scores)` | Adds a score (`i8`, on any one scale) for each bit, in the order sent. Pieces may come in any order, and repeats add up. One for a finished block is ignored, and so is one whose scores are all 0. |
+| `receiver.add_measurements(block, piece, measurements, gain)` | Does the same with [real numbers](#measurements). |
 | `receiver.attempt(max_rounds = 50)` | Decodes each unfinished block whose scores or limit have changed. A block is finished once every check holds and its checksum matches. Returns `:message` if all are, and otherwise `:unfinished`, which lists the rest. |
 | `receiver.bytes_in(block)` | Returns a finished block's bytes, or none. |
 
-Each block in that list has a `reason`: `:nothing_heard`, `:unmet_checks` with those that don't hold, or `:wrong_checksum`. Its `next_piece` is the one heard fewest times, and the lowest on a tie. A call that fails with `NoSuchBlock`, `NoSuchPiece` or `WrongScoreCount` changes nothing.
+Each block in that list has a `reason`: `:nothing_heard`, `:unmet_checks` with those that don't hold, or `:wrong_checksum`. Its `next_piece` is the one heard fewest times, and the lowest on a tie. A call that fails with `NoSuchBlock`, `NoSuchPiece`, `WrongScoreCount` or `BadGain` changes nothing.
 
 The checksum also covers the block's number, and the message's number and length, so give each message its own number. A block that decodes wrongly has about 1 chance in 4 billion of matching it. It's no defense against someone who forges pieces.
+
+### Measurements
+A radio gives real numbers, near +1 for a 0 and near -1 for a 1. Both receivers take them as they are, with one gain for the call.
+
+```stet
+import random
+import scope/ldpc/messages { MessageReceiver, MessageSender, Plan }
+
+fn main() {
+  plan = Plan(seed: 7, block_bytes: 124, parity_bits: 256, extra_bits: 768, piece_bits: 200)
+  text = "Low tide is at 06:40. ".repeat(10)
+  sender = MessageSender(plan, 1, text)
+  var receiver = MessageReceiver(plan, 1, text.size), rng = random.new(1)
+  for _ in 0..20 {
+    match receiver.attempt() {
+      :message(bytes) => {
+        Console.print(bytes.utf8_lossy())
+        return
+      }
+      :unfinished(requests) => for request in requests {
+        bits = sender.piece(request.block, request.next_piece)
+        volts = bits.map(bit => (if bit { -1.0 } else { 1.0 }) + 0.7 * rng.normal())
+        receiver.add_measurements(request.block, request.next_piece, volts, gain: 24.0)
+      }
+    }
+  }
+
+  Console.print("too damaged")
+}
+```
+
+Each measurement (`F64`) counts as a score of itself times the gain, rounded to the nearest whole number with halves going away from zero, and limited to 127 either way. From there on it's like any other score, and adds up with the rest.
+
+| Measurement | 1.0 | -0.7 | 6.0 | Minus infinity | 0.02 | 0 | Not a number |
+|-|-|-|-|-|-|-|-|
+| Score with gain 24 | 24 | -17 | 127 | -127 | 0 | 0 | 0 |
+
+A gain of 24 suits levels near 1. With one that's far too low, measurements round to 0 and say nothing, and with one that's far too high, they all look equally sure. Give a piece a higher gain to trust it more.
+
+A gain that's zero, negative, infinite or not a number fails with `BadGain`, even for a finished block or with no measurements. Whatever `add` would refuse is named ahead of that, with the same failure.
 
 ### Noise and bursts
 These are from bench/link.stet, which sends 1,000,000 bytes in 8,065 blocks by the plan above, and answers every request. Bits go as +1 or -1, and the noise is normal. A burst hits every piece, at a random place. **The exact message arrived each time.** The times are for both ends and the link, on one core.
@@ -108,7 +149,7 @@ fn main() {
 }
 ```
 
-demo/main.stet does the same over a noisy link. Build it with `stet build demo/main.stet -o tmp/demo`.
+demo/main.stet does the same with measurements from a noisy link. Build it with `stet build demo/main.stet -o tmp/demo`.
 
 | Call | What it does |
 |-|-|
@@ -117,6 +158,7 @@ demo/main.stet does the same over a noisy link. Build it with `stet build demo/m
 | `code.bits_in(check)` | Lists the bits that a check covers. It holds if an even number of them are 1. |
 | `Receiver(code)` | Starts gathering evidence for one block. |
 | `receiver.add(start, scores)` | Adds scores (`i8`, on any one scale) from that position on. Pieces may come in any order, and repeats add up. |
+| `receiver.add_measurements(start, measurements, gain)` | Does the same with [real numbers](#measurements). |
 | `receiver.decode(max_rounds = 50)` | Returns `:decoded`, with the payload and the whole block, or `:stuck`, with its last guess and the checks that don't hold for it. |
 | `bits_of`, `bytes_of`, `scores_of` | Convert bytes to bits and back, and bits to scores. |
 
@@ -159,7 +201,7 @@ A million bits take about 0.1 s to build with plenty of parity, and 0.5 s with t
 Beliefs are 16 bits wide, so extra parity beyond a few thousand times the payload repairs less than it could.
 
 ## What's proved
-The claims are in messages.stet, sender.stet, receiver.stet, ldpc.stet and proved.stet. They assume that memory doesn't run out, and that Stet's own libraries work as they say.
+The claims are in messages.stet, sender.stet, receiver.stet, ldpc.stet, measurements.stet and proved.stet. They assume that memory doesn't run out, and that Stet's own libraries work as they say.
 
 **Messages,** for the calls that return
 - You get a block's bytes only if its scores decoded to bits for which every check holds and the checksum matches. Neither `add` nor `attempt` changes them afterwards, and the message is those bytes, in order.
@@ -168,6 +210,13 @@ The claims are in messages.stet, sender.stet, receiver.stet, ldpc.stet and prove
 - An attempt that doesn't return the message lists just the unfinished blocks, in order. Each has the reason that decoding it afresh would give, and the piece heard fewest times, the lowest on a tie.
 - Until a block is finished, each score is added to its own bit's total.
 - A plan, a block, a piece or a count of scores is refused just when it should be, and a refused piece changes nothing.
+
+**Measurements,** for the calls that return
+- A measurement never counts for the opposite bit, however large it is. One that's zero or not a number counts for neither.
+- With one gain, a stronger measurement never counts for less than a weaker one, even if they're for different bits.
+- It counts for its size times the gain, as `F64.round` rounds that, up to 127. An infinity counts for 127.
+- Each is added to its own bit's total, unless its message's block is finished. No other total or block changes.
+- Measurements are refused just when scores would be or the gain is bad, and the gain is named last. A refusal changes nothing.
 
 **Building**
 - Any sizes with enough parity build a code of those sizes, for any seed, without a panic or an endless loop. That stops at blocks of 2^48 bits, which is all that a list can hold.
@@ -193,6 +242,7 @@ The claims are in messages.stet, sender.stet, receiver.stet, ldpc.stet and prove
 - That the checksum is a CRC-32C which notices wrong bytes and stray pieces. The proofs take it as it's written.
 - That pieces are shuffled, and stay the same from one version to the next.
 - That an attempt doesn't decode an unchanged block again, and that the calls on messages don't panic.
+- That a measurement's halves go away from zero, and that `add_measurements` doesn't panic.
 - That damage is repaired, and that extra parity helps. Each layer's update is proved to follow the min-sum rule, but the whole decoder is only compared with a plain version.
 - That right scores don't spoil a noisy block that decodes, however they pile up. The proofs cover the scores' signs through scaling, but not their strengths.
 - How much damage it takes to get a wrong payload, including the table of bursts.
