@@ -74,7 +74,7 @@ pub fn Draft.join(edit self, layer: Size, column: Size, shift: Lane) {
 
   // The search in `free_shift` would only confirm this shift.
   added = Edge { column, shift: shift % @width }
-  proof fitting_edge_is_free(self, layer, added)
+  proof fitting_edge_is_free(self, layer, added)  // So `add_edge` can take it unchecked.
   @add_edge(layer, added)
 }
 

@@ -38,6 +38,7 @@ proof fn far_layers_are_unpaired(draft: Draft, payload_bits: Size, first: Size, 
     or second == first + 1
     or (is_on_hub(first, count) and is_on_hub(second, count))
 
+  // No edge reaches the payload's columns yet.
   hub = payload_bits.ceil_div(draft.width)
   prove every layer in draft.layers { layout.edges_from(layer.edges, hub) == layer.edges }
 }
