@@ -201,22 +201,26 @@ A million bits take about 0.1 s to build with plenty of parity, and 0.5 s with t
 Beliefs are 16 bits wide, so extra parity beyond a few thousand times the payload repairs less than it could.
 
 ## What's proved
-The claims are in messages.stet, sender.stet, receiver.stet, ldpc.stet, measurements.stet and proved.stet. They assume that memory doesn't run out, and that Stet's own libraries work as they say.
+The claims are in messages.stet, sender.stet, receiver.stet, ldpc.stet, measurements.stet and proved.stet. They assume that memory doesn't run out, that Stet's own libraries work as they say, and that both ends use the same code, or the same plan, number and length.
 
-**Messages,** for the calls that return
-- You get a block's bytes only if its scores decoded to bits for which every check holds and the checksum matches. Neither `add` nor `attempt` changes them afterwards, and the message is those bytes, in order.
-- The undamaged first pieces give the exact message, in any order, however weak their scores are and whatever the limit on rounds.
+A call is proved not to panic only where that's said below. The other rules hold whenever the call returns.
+
+A piece or a block is *undamaged* if every score has the right sign, however weak it is. A score of 0 counts as damage, and so does a measurement that rounds to 0.
+
+**Messages**
+- You get a block's bytes only if its scores decoded to bits for which every check holds and the checksum matches. They never change afterwards, and the message is those bytes, in order.
+- The undamaged first pieces give the exact message, in any order and whatever the limit on rounds, unless wrong scores were added too.
 - Scores that are all right or 0 never give a wrong byte, whatever pieces and attempts come in whatever order.
 - An attempt that doesn't return the message lists just the unfinished blocks, in order. Each has the reason that decoding it afresh would give, and the piece heard fewest times, the lowest on a tie.
 - Until a block is finished, each score is added to its own bit's total.
 - A plan, a block, a piece or a count of scores is refused just when it should be, and a refused piece changes nothing.
 
-**Measurements,** for the calls that return
+**Measurements**
 - A measurement never counts for the opposite bit, however large it is. One that's zero or not a number counts for neither.
 - With one gain, a stronger measurement never counts for less than a weaker one, even if they're for different bits.
-- It counts for its size times the gain, as `F64.round` rounds that, up to 127. An infinity counts for 127.
+- A measurement counts for its size times the gain, rounded by `F64.round` and limited to 127. An infinity counts for 127.
 - Each is added to its own bit's total, unless its message's block is finished. No other total or block changes.
-- Measurements are refused just when scores would be or the gain is bad, and the gain is named last. A refusal changes nothing.
+- Measurements are refused just when the gain is bad, or scores would be refused too. A bad gain is named only if nothing else is wrong. A refusal changes nothing.
 
 **Building**
 - Any sizes with enough parity build a code of those sizes, for any seed, without a panic or an endless loop. That stops at blocks of 2^48 bits, which is all that a list can hold.
@@ -226,16 +230,17 @@ The claims are in messages.stet, sender.stet, receiver.stet, ldpc.stet, measurem
 
 **Encoding and receiving**
 - `encode` turns any payload of the right size into a valid block that starts with it. It always ends, and never panics.
-- Added scores are summed exactly, and a piece that doesn't fit the block changes nothing. That covers the calls of `add` that return.
+- Added scores are summed exactly, and a piece that doesn't fit the block changes nothing.
+- `bits_of` and `bytes_of` keep every bit.
 
 **Decoding**
-- Success is declared only when every check holds for the block that's returned, and the payload is the start of that block.
+- Success is declared only when every check holds for the block that's returned, and the payload is the start of that block. If any score was wrong, [that may not be the block that was sent](#a-decoded-payload-can-be-wrong).
 - A failure lists exactly the checks that don't hold for the guess that comes with it, and there's at least one.
-- A complete, undamaged block decodes to its exact payload, however weak its scores are and whatever the limit on rounds. Encoding it, adding its scores and decoding them can't panic.
+- A complete, undamaged block decodes to its exact payload, whatever the limit on rounds. Encoding it, adding its scores and decoding them can't panic.
 - An undamaged block also decodes without its extra parity, or with any part of it.
 - Scores that are all right or 0 never give a wrong payload, or a wrong bit in a stuck guess, however they're split up and repeated. That doesn't say how many missing bits are recovered.
 - Decoding runs at most `max_rounds` rounds, even if it's stuck, and a success reports how many it ran.
-- `decode` always ends. It can't panic on any scores, apart from what the proof leaves out: the totals' magnitudes, their sum, and the count of the code's edges. Those are checked at run time, and would take 2^56 scores or edges to overflow.
+- `decode` always ends. It can't panic, except in adding up the scores' strengths or the checks' lengths. Those sums are checked at run time, and would take 2^56 scores, or that many bits in the checks, to overflow.
 
 ## What's only tested
 - That messages get through noise and bursts, and how quickly.
@@ -243,9 +248,9 @@ The claims are in messages.stet, sender.stet, receiver.stet, ldpc.stet, measurem
 - That pieces are shuffled, and stay the same from one version to the next.
 - That an attempt doesn't decode an unchanged block again, and that the calls on messages don't panic.
 - That a measurement's halves go away from zero, and that `add_measurements` doesn't panic.
-- That damage is repaired, and that extra parity helps. Each layer's update is proved to follow the min-sum rule, but the whole decoder is only compared with a plain version.
-- That right scores don't spoil a noisy block that decodes, however they pile up. The proofs cover the scores' signs through scaling, but not their strengths.
+- That damage is repaired, and that extra parity helps. What a check tells its bits in one step is proved to follow the min-sum rule, but the whole decoder is only compared with a plain version.
+- That right scores don't spoil a noisy block that decodes, however they pile up. The decoder rescales the totals, and that's proved to keep their signs, but not their relative strengths.
 - How much damage it takes to get a wrong payload, including the table of bursts.
 - How many bits a check covers, and that the least parity is quick to build.
 - That a seed gives the same code from one version to the next, and that asking for more extra parity doesn't change the earlier bits.
-- That `bits_in` and repeated calls of `add` don't panic on valid arguments, and `scores_of`. `bits_of` and `bytes_of` are proved to keep every bit.
+- That `scores_of` gives the right scores, and that `bits_in` and repeated calls of `add` don't panic on valid arguments.
