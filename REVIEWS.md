@@ -23,3 +23,34 @@ Each of these follows the spec and the tickets, but could hurt a user.
 7. **A message's number and length are taken on trust.** If a number is used twice for one length, a stale piece is returned as the message, as README.md warns. A receiver takes about 80 bytes for each block before it hears anything, so a length from a damaged header, such as 2^56, ends the program for lack of memory. A plan with 2^53 bytes per block panics, and isn't refused.
 
 The wrong payloads that the owner has already accepted are still as README.md gives them: 10 of 39 inverted bursts for 1,024 + 256, and one wrong bit for 1,000 + 47 with one bit of the parity sent.
+
+## 2027-01-08, at abda2c6
+**No bug found.** This looked where the review above didn't, again through callers that aren't committed. Noise is normal, on bits sent as +1 or -1, and is given as measurements with gain 24.
+
+### What was tried
+- 3,000 random codes with noisy, piled-up measurements, in an optimized build, a development build, under valgrind, and as JavaScript and WebAssembly. All five gave the same digest of their blocks, rounds, guesses and unmet checks.
+- 30,000 random codes with scattered or adjacent missing bits, against a plain decoder that solves one check at a time. `decode` finished all 26,402 that it did, within 50 rounds.
+- 20,000 random codes built again with more extra parity. The earlier bits never changed.
+- Noise of deviation 0.3 to 10 on 27 codes, with up to a million bits of extra parity, and one to eight inverted bits on 15 codes. See 2 and 3.
+- Messages by extreme plans, such as 1 byte per block, 1 bit per piece, and a 1-byte message with 800,000 bits of parity. Each arrived exactly.
+- 500 tasks sharing one plan, with negative message numbers, and receivers copied partway through. Each message arrived, and no copy was affected by its original.
+- Building a million bits with 24 amounts of parity. The slowest was 3,600 bits, at 9 s, which is in the range that README.md warns of.
+- `stet release` and `stet prove deps` in a new project that uses the package. Both pass.
+
+### For the owner to decide
+1. **With the least parity, a noisy message takes minutes where a little more takes seconds.** That's the amount that `TooLittleParity` suggests, and a natural choice for someone who holds the rest back. These are for 1,000,000 bytes with noise of deviation 0.7, answering every request. The message was exact whenever it arrived.
+
+   | Plan | Most pieces for a block | Time |
+   |-|-|-|
+   | `Plan(7, 1500, 157, 12000, 600)`, the least | 23 | 321 s, and a second run was stopped at 450 s |
+   | `Plan(7, 1500, 180, 11977, 600)` | 22 | 11 s |
+   | `Plan(7, 1500, 256, 11901, 600)` | 22 | 5 s |
+   | `Plan(7, 124, 47, 977, 200)`, the least | 7 | 37 to 74 s |
+   | `Plan(7, 124, 256, 768, 200)` | 4 | 1 to 2 s |
+
+   It isn't counted as a bug, since these are different codes, and nothing promises a speed for the slow ones. But README.md says that the least parity is quick to build, and never that it's slow to decode. Should it, or should the refusal also name an amount that works well?
+2. **Extra parity doesn't make up for scarce first parity, and the payload can be wrong.** With all of the parity sent and noise of deviation 1.5, `Code(7, 1024, 47, 8000)` gave 155 wrong payloads and 88 stuck in 1,000 blocks. `Code(7, 1024, 256, 7791)`, which is just as long, gave none of either. README.md warns of "parity below about 3 × √payload", but doesn't say that only `parity_bits` counts, and it advises holding parity back with `extra_bits`.
+3. **The weak code in 1 of the review above needs no spike.** With noise of deviation 0.45, `Code(7, 4096, 512)` gave 20 wrong payloads in 100,000 blocks, and was never stuck, so every failure was silent. Seeds 1, 2 and 3 gave 3, 0 and 1. Just two inverted bits can do it too, as they did once in 20,000 tries.
+4. **A piece 0 that's almost all lost isn't asked for again until every other piece has been.** One score that isn't 0 makes it heard. With `Plan(7, 1500, 1200, 48000, 600)` and a perfect link from then on, the block took 80 more pieces, or 48,000 bits, where a repeat of piece 0 has 13,232.
+5. **A block can't forget junk.** With the README's plan, answer one request with measurements that are all 6.0, as from a jammed radio. It then takes 25 perfect pieces to finish the block, and after 100 such answers it takes 527. NOTES.md says that a wrong piece has to be outweighed. The only way out is a new receiver, which also forgets the finished blocks. Should there be a call that clears one block?
+6. **Distinct message numbers don't rule out every stray piece.** For two messages of 2,600,000 bytes by the README's plan, block 0 of message 0 is accepted as block 20,418 of message 69,039. That pair was searched for, and is within README.md's 1 chance in 4 billion. But the comment on `MessageSender.new` says that a stray piece "can't" pass.
