@@ -34,6 +34,13 @@ pub fn clean_scores(bits: [Bool], strength: Score = 20) -> List<Score> {
   bits.map(bit => if bit { -strength } else { strength })
 }
 
+pub fn levels_of(bits: [Bool], level: F64) -> List<F64> {
+  bits.map(bit => if bit { -level } else { level })
+}
+
+// Returns a level and a gain whose product rounds to 0. The last is too small even for a float.
+pub fn each_faint_link() -> (F64, F64) { each((0.02, 24.0), (1.0, 0.4), (1e-200, 1e-200)) }
+
 // Sends each bit as 1 or -1, with normal noise of this standard deviation.
 pub fn noisy_scores(bits: [Bool], noise: F64, seed: Int) -> List<Score> {
   var rng = random.stream(seed, 1)

@@ -1,9 +1,10 @@
 import ldpc { BadGain }
 import ldpc/messages { NoSuchBlock, NoSuchPiece, Unfinished, WrongScoreCount }
+import ./helpers { each_faint_link, levels_of }
 import ./links { counting, listed, undamaged, usual_receiver, usual_sender }
 
 fn first_piece(block: Int, level: F64) -> List<F64> {
-  usual_sender().piece(block, 0).map(bit => if bit { -level } else { level })
+  levels_of(usual_sender().piece(block, 0), level)
 }
 
 fn unheard(block: Size) -> Unfinished {
@@ -22,10 +23,20 @@ test "measurements and scores make up a message" {
   expect receiver.attempt() == :message(counting())
 }
 
-test "a piece whose measurements all round to 0 isn't heard, however often it comes" {
-  faint = first_piece(0, 0.02)
+test "faint but undamaged first pieces give the message" {
+  (level, gain) = each_faint_link()
   var receiver = usual_receiver()
-  for _ in 0..5 { receiver.add_measurements(0, 0, faint, 24.0) }
+  for block in 0..3 {
+    receiver.add_measurements(block, 0, first_piece(block, level), gain)
+  }
+
+  expect receiver.attempt() == :message(counting())
+}
+
+test "a piece whose measurements all say nothing isn't heard, however often it comes" {
+  silent = first_piece(0, each(0.0, F64.nan()))
+  var receiver = usual_receiver()
+  for _ in 0..5 { receiver.add_measurements(0, 0, silent, 24.0) }
   expect listed(receiver.attempt())[0] == unheard(0)
 }
 

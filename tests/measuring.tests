@@ -1,5 +1,5 @@
 import ldpc { BadGain, Code, OutsideBlock, Receiver }
-import ./helpers { plain_score }
+import ./helpers { each_faint_link, levels_of, payload_of, plain_score }
 
 const infinity = F64.infinity()
 const tiniest = F64.from_bits(1)
@@ -23,8 +23,24 @@ test "halves go away from zero" {
   expect counted([0.3, -0.3], 5.0) == [2, -2]
 }
 
-test "each score begins exactly at its half" {
-  for score in 1..=127 {
+test "a faint measurement counts as 1, by its sign" {
+  expect counted([0.02, -0.02, 5e-324, 0.0, -0.0, F64.nan(), 0.0625, -0.7], 24.0)
+    == [1, -1, 1, 0, 0, 0, 2, -17]
+
+  below_half = F64(0.5).nextafter(0.0)
+  expect counted([0.5, -0.5, below_half, -below_half], 1.0) == [1, -1, 1, -1]
+}
+
+test "a faint but undamaged block decodes" {
+  (level, gain) = each_faint_link()
+  payload = [true, false, true, true, false, false, true, false]
+  var receiver = small_receiver()
+  receiver.add_measurements(0, levels_of(receiver.code.encode(payload), level), gain)
+  expect payload_of(receiver.decode()) == payload
+}
+
+test "each score above 1 begins exactly at its half" {
+  for score in 2..=127 {
     half = F64(score) - 0.5
     below = half.nextafter(0.0)
     expect counted([half, -half, below, -below], 1.0) == [score, -score, score - 1, 1 - score]
@@ -39,8 +55,8 @@ test "extreme measurements count as the limit, or as nothing" {
 
 test "the least and the greatest gains are accepted" {
   measurements = [infinity, -infinity, 2.0, -2.0, tiniest, 0.0, F64.nan()]
-  expect counted(measurements, tiniest) == [127, -127, 0, 0, 0, 0, 0]
-  expect counted(measurements, F64.max_value()) == [127, -127, 127, -127, 0, 0, 0]
+  expect counted(measurements, tiniest) == [127, -127, 1, -1, 1, 0, 0]
+  expect counted(measurements, F64.max_value()) == [127, -127, 127, -127, 1, 0, 0]
 }
 
 test "a measurement counts for as many halves as it reaches" (measurement: F64, gain: F64) {
