@@ -30,6 +30,9 @@ internal fn measured_score(measurement: F64, gain: F64) -> Score {
   claim if result > 0 { measurement > 0.0 }
   claim if result < 0 { measurement < 0.0 }
 
+  // Any other measurement says something, however faint it is.
+  claim if is_gain(gain) and measurement.abs() > 0.0 { result != 0 }
+
   spec scaled = measurement.abs() * gain
   claim if is_gain(gain) and scaled <= 127.0 { F64(result.abs()) == scaled.round() }
   claim if is_gain(gain) and (scaled >= 127.0 or measurement.abs() == F64.infinity()) {

@@ -35,6 +35,32 @@ pub fn round_trip(code: Code, payload: [Bool], strengths: [Strength], max_rounds
   receiver.decode(max_rounds)
 }
 
+// So does one whose measurements all have the right sign, however faint they are, with any gain.
+pub fn measured_round_trip(
+  code: Code,
+  payload: [Bool],
+  measurements: [F64],
+  gain: F64,
+  max_rounds: Size,
+) -> ProofOnly<Bool> {
+  require payload.size == code.payload_bits(), 0.0 < gain < F64.infinity()
+  claim succeeds and result
+
+  block = code.encode(payload)
+  if not have_right_signs(measurements, block) { return proof_only(true) }
+
+  var receiver = Receiver(code)
+  receiver.add_measurements(0, measurements, gain)
+  outcome = receiver.decode(max_rounds)
+  proof_only(outcome is :decoded(found) and found.payload == payload)
+}
+
+fn have_right_signs(measurements: [F64], bits: [Bool]) -> Bool {
+  measurements.size == bits.size and every at, measurement in measurements {
+    if bits[at] { measurement < 0.0 } else { measurement > 0.0 }
+  }
+}
+
 pub data Piece { start: Size, scores: List<Score> }
 
 // Scores that are right or 0 never give a wrong payload, however they're split up and repeated.
@@ -118,4 +144,45 @@ fn agree(scores: [Score], bits: [Bool]) -> Bool {
 
 spec fn is_whole_first(arrival: Arrival) -> Bool {
   arrival.piece == 0 and not arrival.scores.has(0)
+}
+
+pub data FirstPiece { block: Int, measurements: List<F64>, gain: F64 }
+  where 0.0 < gain < F64.infinity()
+
+// First pieces whose measurements all have the right sign give the exact message, however faint
+// they are, in any order and with any gains.
+pub fn measured_message_arrives(
+  plan: Plan,
+  number: Int,
+  message: List<u8>,
+  pieces: [FirstPiece],
+  max_rounds: Size,
+) -> ProofOnly<Bool> {
+  claim succeeds and result
+
+  sender = MessageSender(plan, number, message)
+  var receiver = MessageReceiver(plan, number, message.size)
+  for done, piece in pieces {
+    invariant receiver.follows(sender, message)
+    invariant every earlier in pieces[..done] { receiver.has_enough(earlier.block) }
+
+    bits = sender.piece(piece.block, 0) catch _ { return proof_only(true) }
+    if not have_right_signs(piece.measurements, bits) { return proof_only(true) }
+
+    spec scores = piece.measurements.map(each => ldpc.measured_score(each, piece.gain))
+    prove sender.agrees_with(piece.block, 0, scores) and not scores.has(0)
+    receiver.add_measurements(piece.block, 0, piece.measurements, piece.gain)
+  }
+
+  attempt = receiver.attempt(max_rounds)
+  spec has_first_pieces = every block in 0..sender.block_count() {
+    any piece in pieces { piece.block == block }
+  }
+
+  proof_only(
+    match attempt {
+      :message(found) => found == message
+      :unfinished(_) => not has_first_pieces
+    }
+  )
 }

@@ -50,15 +50,17 @@ pub fn noisy_scores(bits: [Bool], noise: F64, seed: Int) -> List<Score> {
   })
 }
 
-// Works out a measurement's score the slow way, by counting the halves that it reaches.
+// Works out a measurement's score the slow way, from its sign and the halves that it reaches.
 pub fn plain_score(measurement: F64, gain: F64) -> Score {
-  var score = i8(0)
-  while score < 127 and measurement * gain >= F64(score) + 0.5 { score += 1 }
-  while -127 < score <= 0 and measurement * gain <= F64(score) - 0.5 { score -= 1 }
+  var score: Score = if measurement > 0.0 { 1 } else if measurement < 0.0 { -1 } else { 0 }
+  while 0 < score < 127 and measurement * gain >= F64(score) + 0.5 { score += 1 }
+  while -127 < score < 0 and measurement * gain <= F64(score) - 0.5 { score -= 1 }
   score
 }
 
 expect plain_score(1.0, 0.5) == 1 and plain_score(-1.0, 0.5) == -1
+expect plain_score(0.5, 0.25) == 1 and plain_score(-0.5, 0.25) == -1
+expect plain_score(1.0, 1.5) == 2 and plain_score(-1.0, 1.5) == -2
 
 pub fn receive(code: Code, scores: [Score]) -> Receiver {
   var receiver = Receiver(code)

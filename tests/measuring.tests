@@ -59,7 +59,7 @@ test "the least and the greatest gains are accepted" {
   expect counted(measurements, F64.max_value()) == [127, -127, 127, -127, 1, 0, 0]
 }
 
-test "a measurement counts for as many halves as it reaches" (measurement: F64, gain: F64) {
+test "a measurement counts for what the plain version says" (measurement: F64, gain: F64) {
   if 0.0 < gain < infinity {
     expect counted([measurement], gain)[0] == plain_score(measurement, gain)
   } else {
