@@ -19,14 +19,14 @@ None.
 13. A measurement never counts for the opposite bit, however large it is.
 14. With one gain, a stronger measurement never counts for less than a weaker one.
 15. Measurements that are refused change nothing.
+16. A complete block whose measurements all have the right sign gives my exact payload, however faint they are. Such first pieces give my exact message.
 
 Rule 5 covers a message's block until it's finished. After that its scores are dropped, and its pieces are ignored.
 
 ## Other rules
 ### Measurements
 - Measurements and gains are 64-bit floats, and so is the product that's rounded. So 0.3 with gain 5 is 1.5 and counts as 2, though the float 0.3 is slightly under three tenths. A product too large for a float counts as the limit.
-- A measurement that rounds to 0 is a missing bit, so its block isn't complete or undamaged for rules 3 and 9. A piece whose measurements all count as 0 isn't heard.
-- Each call's measurements are rounded before they're added, so repeating one that rounds to 0 adds nothing.
+- Each call's measurements are rounded before they're added, so 0.001 and then -0.06 with gain 24 count as 1 and -1, and cancel out.
 
 ### Messages
 - A block's payload is its bytes and then their checksum, each with its highest bit first. The checksum is the CRC-32C of the message's number, the message's length and the block's number, as 8 big-endian bytes each, and then the block's bytes.

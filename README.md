@@ -86,13 +86,13 @@ fn main() {
 }
 ```
 
-Each measurement (`F64`) counts as a score of itself times the gain, rounded to the nearest whole number with halves going away from zero, and limited to 127 either way. From there on it's like any other score, and adds up with the rest.
+Each measurement (`F64`) counts as a score of itself times the gain, rounded to the nearest whole number with halves going away from zero, and limited to 127 either way. However faint it is, it counts as at least 1 or -1, by its sign. Only zero and not a number say nothing. From there on it's like any other score, and adds up with the rest.
 
 | Measurement | 1.0 | -0.7 | 6.0 | Minus infinity | 0.02 | 0 | Not a number |
 |-|-|-|-|-|-|-|-|
-| Score with gain 24 | 24 | -17 | 127 | -127 | 0 | 0 | 0 |
+| Score with gain 24 | 24 | -17 | 127 | -127 | 1 | 0 | 0 |
 
-A gain of 24 suits levels near 1. With one that's far too low, measurements round to 0 and say nothing, and with one that's far too high, they all look equally sure. Give a piece a higher gain to trust it more.
+A gain of 24 suits levels near 1. With one that's far too low or far too high, measurements all look equally sure, so less damage is repaired. Give a piece a higher gain to trust it more.
 
 A gain that's zero, negative, infinite or not a number fails with `BadGain`, even for a finished block or with no measurements. Whatever `add` would refuse is named ahead of that, with the same failure.
 
@@ -103,10 +103,10 @@ These are from bench/link.stet, which sends 1,000,000 bytes in 8,065 blocks by t
 |-|-|-|-|-|-|
 | None | 8,065 | 1 | 1.29 | 0 | 0.3 s |
 | Noise of deviation 0.5 | 8,065 | 1 | 1.29 | 0 | 0.3 s |
-| Noise of deviation 0.6 | 2,784 | 2 | 1.42 | 1 | 0.5 s |
+| Noise of deviation 0.6 | 2,775 | 2 | 1.42 | 1 | 0.5 s |
 | Noise of deviation 0.7 | 1 | 4 | 1.65 | 1 | 1.7 s |
 | Noise of deviation 0.8 | 1 | 6 | 1.91 | 1 | 3.5 s |
-| Noise of deviation 1.0 | 0 | 7 | 3.35 | 0 | 4.8 s |
+| Noise of deviation 1.0 | 0 | 8 | 3.35 | 0 | 4.8 s |
 | Bursts of 64 bits scored 0 | 8,065 | 1 | 1.29 | 0 | 0.3 s |
 | Bursts of 16 inverted bits | 8,065 | 1 | 1.29 | 0 | 0.3 s |
 | Bursts of 32 inverted bits | 1,162 | 6 | 1.61 | 13 | 1.6 s |
@@ -205,7 +205,7 @@ The claims are in messages.stet, sender.stet, receiver.stet, ldpc.stet, measurem
 
 A call is proved not to panic only where that's said below. The other rules hold whenever the call returns.
 
-A piece or a block is *undamaged* if every score has the right sign, however weak it is. A score of 0 counts as damage, and so does a measurement that rounds to 0.
+A piece or a block is *undamaged* if every score or measurement has the right sign, however weak it is. One that's zero or not a number has no sign, and counts as damage.
 
 **Messages**
 - You get a block's bytes only if its scores decoded to bits for which every check holds and the checksum matches. They never change afterwards, and the message is those bytes, in order.
@@ -216,9 +216,10 @@ A piece or a block is *undamaged* if every score has the right sign, however wea
 - A plan, a block, a piece or a count of scores is refused just when it should be, and a refused piece changes nothing.
 
 **Measurements**
-- A measurement never counts for the opposite bit, however large it is. One that's zero or not a number counts for neither.
+- A complete block whose measurements all have the right sign gives its exact payload, however faint they are, with any accepted gain. Such first pieces give the exact message.
+- A measurement always counts for its own bit, however large or faint it is. One that's zero or not a number counts for neither.
 - With one gain, a stronger measurement never counts for less than a weaker one, even if they're for different bits.
-- A measurement counts for its size times the gain, rounded by `F64.round` and limited to 127. An infinity counts for 127.
+- A measurement counts for its size times the gain, rounded by `F64.round` and kept between 1 and 127. An infinity counts for 127.
 - Each is added to its own bit's total, unless its message's block is finished. No other total or block changes.
 - Measurements are refused just when the gain is bad, or scores would be refused too. A bad gain is named only if nothing else is wrong. A refusal changes nothing.
 

@@ -194,8 +194,9 @@ pub fn Receiver.add(edit self, start: Int, scores: [Score]) fails OutsideBlock {
 // Adds a measurement for each bit from position `start` on. A positive one says 0, a negative one
 // says 1, and 0 or NaN says nothing.
 //
-// Each counts as a score of the measurement times the gain, rounded with halves going away from 0,
-// and limited to 127 either way. The gain has to be finite and above 0.
+// Any other counts as a score of itself times the gain, rounded with halves going away from 0,
+// and limited to 127 either way. However faint it is, it counts as at least 1 or -1. The gain has
+// to be finite and above 0.
 pub fn Receiver.add_measurements(edit self, start: Int, measurements: [F64], gain: F64)
     fails OutsideBlock | BadGain {
   spec fits = 0 <= start and start + measurements.size <= (old @code).block_bits()

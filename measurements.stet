@@ -34,13 +34,15 @@ internal fn measured_score(measurement: F64, gain: F64) -> Score {
   claim if is_gain(gain) and measurement.abs() > 0.0 { result != 0 }
 
   spec scaled = measurement.abs() * gain
-  claim if is_gain(gain) and scaled <= 127.0 { F64(result.abs()) == scaled.round() }
+  claim if is_gain(gain) and scaled < 1.0 { result.abs() <= 1 }
+  claim if is_gain(gain) and 1.0 <= scaled <= 127.0 { F64(result.abs()) == scaled.round() }
   claim if is_gain(gain) and (scaled >= 127.0 or measurement.abs() == F64.infinity()) {
     result.abs() == 127
   }
 
-  if measurement.is_nan() { return 0 }
-  strength = i8((measurement.abs() * gain).round().to_int_clamped(0, score_limit))
+  // This can't test the product, which is also 0 when it's too small for a float.
+  if measurement == 0.0 or measurement.is_nan() { return 0 }
+  strength = i8((measurement.abs() * gain).round().to_int_clamped(1, score_limit))
   if measurement < 0.0 { -strength } else { strength }
 }
 

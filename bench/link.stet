@@ -27,7 +27,10 @@ fn scale_a_run(edit levels: [F64], run_bits: Size, factor: F64, edit rng: Rng) {
   for edit level in levels[start..start + size] { level *= factor }
 }
 
-fn score_by_hand(level: F64) -> i8 { i8((gain * level).round().to_int_clamped(-127, 127)) }
+fn score_by_hand(level: F64) -> i8 {
+  score = i8((gain * level).round().to_int_clamped(-127, 127))
+  if score != 0 or level == 0.0 { score } else if level > 0.0 { 1 } else { -1 }
+}
 
 fn measure(link: Link, length: Size) {
   message = List.filled_by(length, at => u8(at % 251))
