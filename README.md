@@ -165,9 +165,28 @@ demo/main.stet does the same with measurements from a noisy link. Build it with 
 ### A decoded payload can be wrong
 Damage can turn one valid block into another, and then every check holds for the wrong payload. **If a wrong payload would be costly, send it as a message, or put a checksum in it.**
 
-With scattered noise that's rare. It's likeliest with a short block, with little of the parity sent, or with parity below about 3 × √payload, where each payload bit is in only two checks.
+It's likeliest with a short block, with little of the parity sent, or with `parity_bits` below about 3 × √payload, where each payload bit is in only two of the first parity's checks. **But a long block can be wrong too, in light noise or from just one strong wrong score.**
 
-**Hold parity back with `extra_bits`, and not by cutting `parity_bits` short.** The decoder accepts that too, and works out the parity that's missing, so its checks hold without having tested much. For 1,000 + 47 bits with one bit of the parity sent, a single wrong bit gives a wrong payload. For 16,384 + 16,384 with 1,024 sent, it leaves the decoder stuck, though a code built for 1,024 repairs it.
+These are from bench/wrong_payloads.stet, which sends all of the parity. Bits go as +1 or -1, and are measured with gain 24. The strong wrong score is 127 the wrong way, at each place in turn, among right scores of 24.
+
+| Damage | Payload + parity + extra | Seed | Blocks | Stuck | Wrong |
+|-|-|-|-|-|-|
+| Noise of deviation 0.45 | 4,096 + 512 | 7 | 100,000 | 0 | 19 |
+| Noise of deviation 0.45 | 4,096 + 512 | 1 | 100,000 | 0 | 3 |
+| Noise of deviation 0.45 | 4,096 + 512 | 2 | 100,000 | 0 | 0 |
+| Noise of deviation 0.45 | 4,096 + 512 | 3 | 100,000 | 0 | 1 |
+| One strong wrong score | 4,096 + 512 | 7 | 4,608 | 1,184 | 128 |
+| One strong wrong score | 4,096 + 512 | 1 | 4,608 | 704 | 96 |
+| One strong wrong score | 4,096 + 512 | 2 | 4,608 | 672 | 0 |
+| One strong wrong score | 4,096 + 512 | 3 | 4,608 | 672 | 96 |
+| Noise of deviation 1.5 | 1,024 + 47 + 8,000 | 7 | 1,000 | 87 | 155 |
+| Noise of deviation 1.5 | 1,024 + 256 + 7,791 | 7 | 1,000 | 0 | 0 |
+
+**The seed matters.** Some seeds give valid blocks that are only a few bits apart, such as 4 for seed 7 with 4,096 + 512, and building doesn't check for that. In the light noise that code was never stuck, so nothing hinted at its failures. A seed that does well with one set of sizes may not with another, so measure yours.
+
+**Extra parity doesn't make up for scarce first parity,** even if all of it is sent. The last two codes are equally long, and the one with 47 bits of first parity is wrong about 15% of the time. That's the amount that `TooLittleParity` names, which is only the least that builds a code.
+
+**Hold parity back with `extra_bits`, and send all of `parity_bits`.** The decoder accepts less, and works out the parity that's missing, so its checks hold without having tested much. For 1,000 + 47 bits with one bit of the parity sent, a single wrong bit gives a wrong payload. For 16,384 + 16,384 with 1,024 sent, it leaves the decoder stuck, though a code built for 1,024 repairs it.
 
 **With a burst of inverted bits it's common,** even in a long block, or with all of the parity sent. This is what 64 adjacent inverted bits do, starting at each multiple of 32, with seed 7 and equally sure scores.
 
