@@ -18,6 +18,18 @@ pub fn undamaged(sender: MessageSender, block: Int, piece: Int = 0) -> List<Scor
   clean_scores(sender.piece(block, piece))
 }
 
+// Returns a piece of the message as scores of 24 or -24, apart from the first `lost`, which are 0.
+pub fn right_piece(length: Size, block: Int, piece: Int = 0, lost: Size = 0) -> List<Score> {
+  sender = MessageSender(usual_plan(), 1, counting(length))
+  var scores = clean_scores(sender.piece(block, piece), 24)
+  scores[..lost].fill(0)
+  scores
+}
+
+pub fn unheard(block: Size) -> Unfinished {
+  Unfinished { block, reason: :nothing_heard, next_piece: 0 }
+}
+
 pub fn listed(attempt: Attempt) -> List<Unfinished> {
   if attempt is :unfinished(blocks) { blocks } else { [] }
 }

@@ -1,14 +1,10 @@
 import ldpc { BadGain }
-import ldpc/messages { NoSuchBlock, NoSuchPiece, Unfinished, WrongScoreCount }
+import ldpc/messages { NoSuchBlock, NoSuchPiece, WrongScoreCount }
 import ./helpers { each_faint_link, levels_of }
-import ./links { counting, listed, undamaged, usual_receiver, usual_sender }
+import ./links { counting, listed, undamaged, unheard, usual_receiver, usual_sender }
 
 fn first_piece(block: Int, level: F64) -> List<F64> {
   levels_of(usual_sender().piece(block, 0), level)
-}
-
-fn unheard(block: Size) -> Unfinished {
-  Unfinished { block, reason: :nothing_heard, next_piece: 0 }
 }
 
 test "measurements and scores make up a message" {

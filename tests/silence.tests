@@ -1,0 +1,42 @@
+import ldpc { BadGain, Score }
+import ldpc/messages { MessageReceiver, Unfinished, WrongScoreCount }
+import ./links { counting, listed, right_piece, unheard, usual_plan }
+
+fn zeros(piece: Int) -> List<Score> { right_piece(124, 0, piece).map(_ => 0) }
+
+test "a silent piece doesn't stop the next from being asked for" {
+  var receiver = MessageReceiver(usual_plan(), 1, 124)
+  expect listed(receiver.attempt()) == [unheard(0)]
+
+  receiver.add(0, 0, right_piece(124, 0, lost: 320))
+  stuck = listed(receiver.attempt())[0]
+  expect stuck is Unfinished { block: 0, reason: :unmet_checks(_), next_piece: 1 }
+
+  if each(true, false) {
+    receiver.add(0, 1, zeros(1))
+  } else {
+    receiver.add_measurements(0, 1, List.filled(200, F64.nan()), 24.0)
+  }
+
+  expect listed(receiver.attempt()) == [Unfinished { ..stuck, next_piece: 2 }]
+
+  receiver.add(0, 2, right_piece(124, 0, 2))
+  expect receiver.attempt() == :message(counting(124))
+}
+
+test "silence is a quarter of a hearing, unless it's refused or nothing has been heard" {
+  var receiver = MessageReceiver(usual_plan(), 1, 124)
+  for piece in [0, 0, 0, 1, 1, 1] { receiver.add(0, piece, zeros(piece)) }
+  expect listed(receiver.attempt()) == [unheard(0)]
+
+  receiver.add(0, 0, right_piece(124, 0, lost: 320))
+  expect receiver.add(0, 1, zeros(1)[..199]) fails WrongScoreCount { count: 199, expected: 200 }
+  expect receiver.add_measurements(0, 1, List.filled(200, 0.0), 0.0) fails BadGain { .. }
+
+  reason = listed(receiver.attempt())[0].reason
+  expect reason is :unmet_checks(_)
+  for next_piece in [1, 2, 3, 4, 1, 2, 3, 4, 1, 2, 3, 4, 1, 2, 3, 4, 0, 1] {
+    expect listed(receiver.attempt()) == [Unfinished { block: 0, reason, next_piece }]
+    receiver.add(0, next_piece, zeros(next_piece))
+  }
+}
