@@ -69,6 +69,11 @@ pub fn MessageReceiver.add(edit self, block: Int, piece: Int, scores: [Score])
     )
   }
 
+  // Once a block is open, every answer counts, so no piece can be asked for without end.
+  claim if succeeds and (old @blocks)[block] is :open(_) {
+    @blocks[block].times_heard(piece) > (old @blocks)[block].times_heard(piece)
+  }
+
   // Right scores keep it true to the sender, and a whole piece 0 is then enough for its block.
   claim every sender: MessageSender {
     every message: List<u8> {

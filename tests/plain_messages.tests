@@ -14,6 +14,7 @@ data PlainBlock {
   sent: List<Bool>,
   positions: List<List<Int>>,
   heard: List<(Int, List<Score>)> = [],
+  silences: List<Int> = [],
   bytes: List<u8>? = none,
 }
 
@@ -40,6 +41,22 @@ fn payload_for(label: [u8], bytes: [u8]) -> List<Bool> {
   ldpc.bits_of(bytes + crc.crc32c(0, label + bytes).be_bytes())
 }
 
+fn PlainBlock.add(edit self, piece: Int, scores: [Score]) {
+  if scores.any(score => score != 0) {
+    @heard.push((piece, scores))
+  } else if not @heard.is_empty() {
+    @silences.push(piece)
+  }
+}
+
+fn PlainBlock.hearings(self, piece: Int) -> F64 {
+  F64(@heard.count(each => each.0 == piece)) + 0.25 * F64(@silences.count(each => each == piece))
+}
+
+fn PlainBlock.least_heard(self) -> Size {
+  List.filled_by(@positions.size, piece => piece).sorted_by(piece => (@hearings(piece), piece))[0]
+}
+
 fn PlainBlock.attempt(edit self, max_rounds: Size) -> Reason? {
   if @bytes is not none { return none }
   if @heard.is_empty() { return :nothing_heard }
@@ -64,11 +81,7 @@ fn plain_attempt(edit blocks: [PlainBlock], max_rounds: Size) -> Attempt {
   var unfinished = List<Unfinished>(), message = List<u8>()
   for at, edit block in blocks {
     if block.attempt(max_rounds) is some(reason) {
-      counts = List.filled_by(block.positions.size, piece => {
-        (block.heard.count(each => each.0 == piece), piece)
-      })
-
-      unfinished.push(Unfinished { block: at, reason, next_piece: counts.sorted()[0].1 })
+      unfinished.push(Unfinished { block: at, reason, next_piece: block.least_heard() })
     }
 
     if block.bytes is some(bytes) { message.extend(bytes) }
@@ -131,7 +144,7 @@ test "both ends agree with the plain version" (
           receiver.add(at, piece, scores)
         }
 
-        if scores.any(score => score != 0) { block.heard.push((piece, scores)) }
+        block.add(piece, scores)
       }
       :attempt(rounds) => expect receiver.attempt(rounds) == plain_attempt(edit blocks, rounds)
     }

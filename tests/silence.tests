@@ -1,6 +1,6 @@
 import ldpc { BadGain, Score }
-import ldpc/messages { MessageReceiver, Unfinished, WrongScoreCount }
-import ./links { counting, listed, right_piece, unheard, usual_plan }
+import ldpc/messages { MessageReceiver, MessageSender, Unfinished, WrongScoreCount }
+import ./links { PlanRecipe, counting, listed, right_piece, unheard, usual_plan }
 
 fn zeros(piece: Int) -> List<Score> { right_piece(124, 0, piece).map(_ => 0) }
 
@@ -39,4 +39,23 @@ test "silence is a quarter of a hearing, unless it's refused or nothing has been
     expect listed(receiver.attempt()) == [Unfinished { block: 0, reason, next_piece }]
     receiver.add(0, next_piece, zeros(next_piece))
   }
+}
+
+test "once a block is heard, every piece gets its turn, whichever are lost" (
+  recipe: PlanRecipe,
+  is_lost: [Bool; 8],
+) {
+  sender = MessageSender(recipe.plan(), 1, counting(recipe.block_bytes))
+  var receiver = MessageReceiver(recipe.plan(), 1, recipe.block_bytes)
+  var piece = 0, answered = Set<Int>()
+  for turn in 0..sender.piece_count() {
+    // Just one score of a piece gets through, so with no rounds the block stays unfinished.
+    var scores = List.filled(sender.piece(0, piece).size, i8(0))
+    if turn == 0 or not is_lost[piece % 8] { scores[0] = 1 }
+    receiver.add(0, piece, scores)
+    answered.add(piece)
+    piece = listed(receiver.attempt(max_rounds: 0))[0].next_piece
+  }
+
+  expect answered.size == sender.piece_count()
 }
