@@ -35,7 +35,7 @@ Rule 5 covers a message's block until it's finished. After that its scores are d
 - A message's number can be any Int, even a negative one.
 - A plan with 0 bits per piece is refused even if it has no extra parity. Of several faults, the bytes per block are named first, then the bits per piece, then the parity. For a piece it's the block, then the piece, then the count of scores.
 - Reading a block that doesn't exist is refused. Reading one that's unfinished gives none.
-- Pieces whose scores cancel out still count as heard, and as a change to the scores. Such a block is listed with checks that don't hold.
+- Pieces whose scores cancel out still count as heard, and as a change to the scores. Such a block is listed with checks that don't hold, and silence counts for it.
 - A block whose checksum doesn't match keeps its scores, so a wrong piece has to be outweighed by true ones.
 - Only a block's latest decoding is remembered. Any other limit on rounds, higher or lower, decodes it again.
 

@@ -11,7 +11,7 @@ WrongScoreCount is Shown {
 // `:unfinished` lists at least one block, in order.
 pub type Attempt = message(List<u8>) | unfinished(List<Unfinished>)
 
-// `next_piece` is the one to ask for: the one heard fewest times, and the lowest on a tie.
+// `next_piece` is the one to ask for: the one heard least, and the lowest on a tie.
 pub data Unfinished { block: Size, reason: Reason, next_piece: Size }
 
 // `:unmet_checks` lists the checks that don't hold, in order. With `:wrong_checksum`, they all do.
@@ -25,9 +25,13 @@ pub type MessageReceiver { outline: Outline, blocks: List<Block> }
 // Only an open block has scores.
 type Block = unheard | open(Evidence) | finished(List<u8>)
 
-// `times_heard` has a count for each piece. `rejection` is kept until the scores change.
-data Evidence { receiver: Receiver, times_heard: List<Int>, rejection: Rejection? = none }
+// `quarters_heard` counts each piece's hearings, in quarters. `rejection` is kept until the scores
+// change.
+data Evidence { receiver: Receiver, quarters_heard: List<Int>, rejection: Rejection? = none }
   where receiver.code.payload_bits() % 8 == 0
+
+const quarters_per_hearing = 4
+const quarters_per_silence = 1
 
 data Rejection { max_rounds: Size, reason: Reason }
 
@@ -45,14 +49,17 @@ pub fn MessageReceiver.block_count(self) -> Size { @outline.block_count() }
 pub fn MessageReceiver.piece_count(self) -> Size { @outline.piece_count() }
 
 // Adds a score for each bit of a piece, in the order sent. Pieces may come in any order, and
-// repeats add up. One for a finished block is ignored, and so is one whose scores are all 0.
+// repeats add up. One for a finished block is ignored.
+//
+// Give a lost piece as zeros. That adds no evidence, but once anything of its block has been heard,
+// it counts as a quarter of a hearing, so that the requests move on.
 pub fn MessageReceiver.add(edit self, block: Int, piece: Int, scores: [Score])
     fails NoSuchBlock | NoSuchPiece | WrongScoreCount {
   claim succeeds
     == (0 <= block < @block_count()
       and 0 <= piece < @piece_count()
       and scores.size == @outline.format(block).pieces.value[piece].order.size)
-  claim if fails or not scores.any(score => score != 0) { identical(self, old self) }
+  claim if fails { identical(self, old self) }
 
   // It changes no other block, and none that's finished. It finishes none either.
   claim identical(@outline, old @outline) and every at, before in old @blocks {
@@ -67,11 +74,13 @@ pub fn MessageReceiver.add(edit self, block: Int, piece: Int, scores: [Score])
       @outline.format(block).pieces.value[piece],
       scores,
     )
+  } else if succeeds {
+    @blocks[block].has_counted_silence((old @blocks)[block], piece)
   }
 
   // Once a block is open, every answer counts, so no piece can be asked for without end.
   claim if succeeds and (old @blocks)[block] is :open(_) {
-    @blocks[block].times_heard(piece) > (old @blocks)[block].times_heard(piece)
+    @blocks[block].quarters_heard(piece) > (old @blocks)[block].quarters_heard(piece)
   }
 
   // Right scores keep it true to the sender, and a whole piece 0 is then enough for its block.
@@ -102,7 +111,10 @@ pub fn MessageReceiver.add(edit self, block: Int, piece: Int, scores: [Score])
 
   heard = @outline.piece(block, piece)
   check_count(heard, scores.size)
-  if scores.all(score => score == 0) { return }
+  if scores.all(score => score == 0) {
+    if edit @blocks[block] is :open(evidence) { evidence.add_silence(piece) }
+    return
+  }
 
   if @blocks[block] is :unheard { @blocks[block] = :open(Evidence(@outline.format(block))) }
   if edit @blocks[block] is :open(evidence) { evidence.add(piece, heard, scores) }
@@ -131,7 +143,7 @@ pub fn MessageReceiver.add_measurements(
 
   // The rest is what `add` claims for their scores.
   spec scores = measurements.map(each => ldpc.measured_score(each, gain))
-  claim if fails or not scores.any(score => score != 0) { identical(self, old self) }
+  claim if fails { identical(self, old self) }
   claim identical(@outline, old @outline) and every at, before in old @blocks {
     identical(@blocks[at], before)
       or (at == block and before is not :finished(_) and @blocks[at] is :open(_))
@@ -144,6 +156,8 @@ pub fn MessageReceiver.add_measurements(
       @outline.format(block).pieces.value[piece],
       scores,
     )
+  } else if succeeds {
+    @blocks[block].has_counted_silence((old @blocks)[block], piece)
   }
 
   // What `add` would refuse is named ahead of a bad gain.
@@ -271,19 +285,20 @@ fn Block.next_piece(self) -> Size {
   claim @wants(result)
 
   :open(evidence) = self else return 0
-  evidence.times_heard.find_min_by(times => times) else panic("every block has a piece 0")
+  evidence.quarters_heard.find_min_by(quarters => quarters) else panic("every block has a piece 0")
 }
 
 fn Evidence.new(format: Format) -> Evidence {
   Evidence {
     receiver: Receiver(format.code),
-    times_heard: List.filled(format.pieces.value.size, 0),
+    quarters_heard: List.filled(format.pieces.value.size, 0),
   }
 }
 
 fn Evidence.add(edit self, number: Size, piece: Piece, scores: [Score]) {
   claim identical(@receiver.code, old @receiver.code) and @rejection is none
-  claim @times_heard == (old @times_heard).with_item_at(number, (old @times_heard)[number] + 1)
+  claim @quarters_heard
+    == (old @quarters_heard).with_item_at(number, (old @quarters_heard)[number] + 4)
   claim every at, offset in piece.order {
     @receiver.totals[piece.start + offset]
       == (old @receiver.totals)[piece.start + offset] + scores[at]
@@ -294,9 +309,11 @@ fn Evidence.add(edit self, number: Size, piece: Piece, scores: [Score]) {
   }
 
   @receiver.add(piece.start, piece.unshuffled(scores)) catch _ { panic("a piece is in its block") }
-  @times_heard[number] += 1
+  @quarters_heard[number] += quarters_per_hearing
   @rejection = none
 }
+
+fn Evidence.add_silence(edit self, number: Size) { @quarters_heard[number] += quarters_per_silence }
 
 type Verdict = accepted(List<u8>) | rejected(Reason)
 

@@ -5,7 +5,7 @@ part of messages
 spec fn Block.suits(self, format: Format, label: Label) -> Bool {
   :open(evidence) = self else return true
   identical(evidence.receiver.code, format.code)
-    and evidence.times_heard.size == format.pieces.value.size
+    and evidence.quarters_heard.size == format.pieces.value.size
     and @is_up_to_date(label)
 }
 
@@ -21,23 +21,33 @@ spec fn Block.total(self, position: Int) -> Int {
   if self is :open(evidence) { evidence.receiver.totals.get(position) else 0 } else { 0 }
 }
 
-spec fn Block.times_heard(self, piece: Int) -> Int {
-  if self is :open(evidence) { evidence.times_heard.get(piece) else 0 } else { 0 }
+spec fn Block.quarters_heard(self, piece: Int) -> Int {
+  if self is :open(evidence) { evidence.quarters_heard.get(piece) else 0 } else { 0 }
 }
 
-// Says that the piece was counted, and that each score was added to its own bit's total.
+// Says that the piece was heard once more, and that each score was added to its own bit's total.
 spec fn Block.has_added(self, before: Block, number: Int, piece: Piece, scores: [Score]) -> Bool {
   if before is :finished(_) { return identical(self, before) }
   self is :open(evidence)
     and scores.size == piece.order.size
-    and (every at, times in evidence.times_heard {
-      times == before.times_heard(at) + Int(at == number)
+    and (every at, quarters in evidence.quarters_heard {
+      quarters == before.quarters_heard(at) + 4 * Int(at == number)
     })
     and (every at, offset in piece.order {
       @total(piece.start + offset) == before.total(piece.start + offset) + scores[at]
     })
     and every at, total in evidence.receiver.totals {
       piece.start <= at < piece.end() or total == before.total(at)
+    }
+}
+
+// Says that an open block's piece gained a quarter of a hearing, and that nothing else changed.
+spec fn Block.has_counted_silence(self, before: Block, number: Int) -> Bool {
+  :open(earlier) = before else return identical(self, before)
+  self is :open(evidence)
+    and identical(evidence, Evidence { ..earlier, quarters_heard: evidence.quarters_heard })
+    and every at, quarters in evidence.quarters_heard {
+      quarters == before.quarters_heard(at) + Int(at == number)
     }
 }
 
@@ -60,11 +70,11 @@ spec fn Block.reason(self) -> Reason? {
   }
 }
 
-// Says that every other piece was heard more often, or as often and comes later.
+// Says that every other piece was heard more, or as much and comes later.
 spec fn Block.wants(self, piece: Size) -> Bool {
   :open(evidence) = self else return piece == 0
-  piece < evidence.times_heard.size and every other, times in evidence.times_heard {
-    times > @times_heard(piece) or (times == @times_heard(piece) and other >= piece)
+  piece < evidence.quarters_heard.size and every other, quarters in evidence.quarters_heard {
+    quarters > @quarters_heard(piece) or (quarters == @quarters_heard(piece) and other >= piece)
   }
 }
 
