@@ -49,6 +49,11 @@ fn PlainBlock.add(edit self, piece: Int, scores: [Score]) {
   }
 }
 
+fn PlainBlock.forget(edit self) {
+  @heard.clear()
+  @silences.clear()
+}
+
 fn PlainBlock.hearings(self, piece: Int) -> F64 {
   F64(@heard.count(each => each.0 == piece)) + 0.25 * F64(@silences.count(each => each == piece))
 }
@@ -91,7 +96,7 @@ fn plain_attempt(edit blocks: [PlainBlock], max_rounds: Size) -> Attempt {
 }
 
 type Link = clean | inverted | noisy | patchy | silent | all_zeros
-type Step = give(Gift) | attempt(Rounds)
+type Step = give(Gift) | attempt(Rounds) | forget(u8)
 type Rounds = Int where 0 <= it <= 3
 
 // Piece 0 is favored, since little finishes without it. With a gain, it goes as measurements.
@@ -147,6 +152,11 @@ test "both ends agree with the plain version" (
         block.add(piece, scores)
       }
       :attempt(rounds) => expect receiver.attempt(rounds) == plain_attempt(edit blocks, rounds)
+      :forget(block) => {
+        at = Int(block) % blocks.size
+        receiver = MessageReceiver(recipe.plan(), number, message.size)
+        blocks[at].forget()
+      }
     }
 
     for at, block in blocks { expect receiver.bytes_in(at) == block.bytes }
