@@ -8,7 +8,7 @@ None.
 2. A failure lists the checks that don't hold, all of them and no others.
 3. A complete, undamaged block always decodes to my exact payload.
 4. No two checks in a built code share more than one bit.
-5. Scores that I add later add to those that I've already given. None is lost, and their order doesn't matter.
+5. Scores that I add later add to those that I've already given. None is lost unless I ask to forget its block, and their order doesn't matter.
 6. A bit that there's no evidence for is never guessed. If every score that I give has the right sign or is 0, I never get a wrong payload.
 7. The same seed and sizes always build the same code, so that a sender and a receiver agree.
 8. I get a message's block as bytes only if every parity check held and its checksum matched, and they never change afterwards. The message is those bytes, in order.
@@ -20,6 +20,7 @@ None.
 14. With one gain, a stronger measurement never counts for less than a weaker one.
 15. Measurements that are refused change nothing.
 16. A complete block whose measurements all have the right sign gives my exact payload, however faint they are. Such first pieces give my exact message.
+17. Forgetting one block changes no other block, and no finished bytes.
 
 Rule 5 covers a message's block until it's finished. After that its scores are dropped, and its pieces are ignored.
 
@@ -36,7 +37,7 @@ Rule 5 covers a message's block until it's finished. After that its scores are d
 - A plan with 0 bits per piece is refused even if it has no extra parity. Of several faults, the bytes per block are named first, then the bits per piece, then the parity. For a piece it's the block, then the piece, then the count of scores.
 - Reading a block that doesn't exist is refused. Reading one that's unfinished gives none.
 - Pieces whose scores cancel out still count as heard, and as a change to the scores. Such a block is listed with checks that don't hold, and silence counts for it.
-- A block whose checksum doesn't match keeps its scores, so a wrong piece has to be outweighed by true ones.
+- A block whose checksum doesn't match keeps its scores, so a wrong piece has to be outweighed by true ones, or the block forgotten.
 - Only a block's latest decoding is remembered. Any other limit on rounds, higher or lower, decodes it again.
 
 ### Single blocks

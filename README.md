@@ -50,11 +50,14 @@ A message is cut into blocks, numbered from 0, and the last may be short. A bloc
 | `receiver.add(block, piece, scores)` | Adds a score (`i8`, on any one scale) for each bit, in the order sent. Pieces may come in any order, and repeats add up. One for a finished block is ignored. |
 | `receiver.add_measurements(block, piece, measurements, gain)` | Does the same with [real numbers](#measurements). |
 | `receiver.attempt(max_rounds = 50)` | Decodes each unfinished block whose scores or limit have changed. A block is finished once every check holds and its checksum matches. Returns `:message` if all are, and otherwise `:unfinished`, which lists the rest. |
+| `receiver.forget_block(block)` | Drops an unfinished block's scores and hearings, so that it's as in a new receiver. A finished block is left as it is. |
 | `receiver.bytes_in(block)` | Returns a finished block's bytes, or none. |
 
 Each block in that list has a `reason`: `:nothing_heard`, `:unmet_checks` with those that don't hold, or `:wrong_checksum`. Its `next_piece` is the one heard least, and the lowest on a tie. A call that fails with `NoSuchBlock`, `NoSuchPiece`, `WrongScoreCount` or `BadGain` changes nothing.
 
 **Give a lost piece as zeros,** or it's asked for again without end. A piece whose scores or measurements all count as 0 is *silent*, and counts as a quarter of a hearing, so the requests move on to the others. Silence adds no evidence, changes no reason and causes no new decoding. It counts for nothing until something of its block has been heard, so until then the request stays at piece 0.
+
+**Forget a block that was jammed.** An unfinished block keeps every score until you do, so junk has to be outweighed. By the plan above, a piece 0 whose measurements are all 6.0 at gain 24 takes 25 perfect pieces to outweigh. After `forget_block`, it takes one.
 
 The checksum also covers the block's number, and the message's number and length, so give each message its own number. A block that decodes wrongly has about 1 chance in 4 billion of matching it. It's no defense against someone who forges pieces.
 
@@ -233,7 +236,8 @@ A piece or a block is *undamaged* if every score or measurement has the right si
 - The undamaged first pieces give the exact message, in any order and whatever the limit on rounds, unless wrong scores were added too.
 - Scores that are all right or 0 never give a wrong byte, whatever pieces and attempts come in whatever order.
 - An attempt that doesn't return the message lists just the unfinished blocks, in order. Each has the reason that decoding it afresh would give, and the piece heard least, the lowest on a tie.
-- Until a block is finished, each score is added to its own bit's total.
+- Until a block is finished, each score is added to its own bit's total. None is lost unless you forget that block.
+- Forgetting an unfinished block leaves it as in a new receiver. It changes no other block, and no finished bytes.
 - A piece for an unfinished block counts as one hearing, unless it's silent. Then it counts as a quarter if anything of the block has been heard, and changes nothing else.
 - A plan, a block, a piece or a count of scores is refused just when it should be, and a refused piece changes nothing.
 

@@ -170,6 +170,22 @@ fn check_count(piece: Piece, count: Size) fails WrongScoreCount {
   if count != expected { fail WrongScoreCount { count, expected } }
 }
 
+// Drops an unfinished block's scores and hearings, such as after a jam, so that it's as in a new
+// receiver. A finished block is left as it is.
+pub fn MessageReceiver.forget_block(edit self, block: Int) fails NoSuchBlock {
+  claim succeeds == (0 <= block < @block_count())
+  claim identical(@outline, old @outline) and every at, before in old @blocks {
+    if at == block and before is not :finished(_) {
+      @blocks[at] is :unheard
+    } else {
+      identical(@blocks[at], before)
+    }
+  }
+
+  @outline.check_block(block)
+  if @blocks[block] is :open(_) { @blocks[block] = :unheard }
+}
+
 // Decodes the unfinished blocks, with at most `max_rounds` rounds for each. Returns the message if
 // that leaves none. A block isn't decoded again unless its scores or the limit have changed.
 pub fn MessageReceiver.attempt(edit self, max_rounds: Size = ldpc.default_max_rounds) -> Attempt {

@@ -1,8 +1,5 @@
-import ldpc/messages { MessageReceiver, Unfinished }
+import ldpc/messages { NoSuchBlock, Unfinished }
 import ./links { counting, listed, right_piece, unheard, usual_receiver }
-
-// A new receiver is the only way to be rid of a block's scores.
-fn forget(edit receiver: MessageReceiver, _block: Int) { receiver = usual_receiver() }
 
 test "a jammed block can be forgotten, and the others are kept" {
   var receiver = usual_receiver()
@@ -15,10 +12,27 @@ test "a jammed block can be forgotten, and the others are kept" {
     Unfinished { block: 2, reason: :unmet_checks(_), next_piece: 1 },
   ]
 
-  for block in [0, 1] { forget(edit receiver, block) }
+  for block in [0, 1] { receiver.forget_block(block) }
+  for block in [3, -1, Int.min_value(), Int.max_value()] {
+    expect receiver.forget_block(block) fails NoSuchBlock { block, block_count: 3 }
+  }
+
   expect receiver.bytes_in(0) == counting(124)
   expect listed(receiver.attempt()) == [unheard(1), before[1]]
 
   for block in [1, 2] { receiver.add(block, 0, right_piece(300, block)) }
   expect receiver.attempt() == :message(counting())
+}
+
+test "a forgotten block has no hearings, and silence counts for nothing again" {
+  silence = List.filled(200, i8(0))
+  var receiver = usual_receiver()
+  receiver.add(0, 1, right_piece(300, 0, 1))
+  receiver.add(0, 1, silence)
+  receiver.forget_block(0)
+  receiver.add(0, 1, silence)
+  expect listed(receiver.attempt())[0] == unheard(0)
+
+  receiver.add(0, 0, right_piece(300, 0, lost: 320))
+  expect listed(receiver.attempt())[0].next_piece == 1
 }

@@ -154,7 +154,7 @@ test "both ends agree with the plain version" (
       :attempt(rounds) => expect receiver.attempt(rounds) == plain_attempt(edit blocks, rounds)
       :forget(block) => {
         at = Int(block) % blocks.size
-        receiver = MessageReceiver(recipe.plan(), number, message.size)
+        receiver.forget_block(at)
         blocks[at].forget()
       }
     }
