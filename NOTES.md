@@ -20,7 +20,8 @@ None.
 14. With one gain, a stronger measurement never counts for less than a weaker one.
 15. Measurements that are refused change nothing.
 16. A complete block whose measurements all have the right sign gives my exact payload, however faint they are. Such first pieces give my exact message.
-17. Forgetting one block changes no other block, and no finished bytes.
+17. Forgetting or attempting one block changes no other block, and no finished bytes.
+18. Attempting each block by itself, in any order, does just what a whole attempt does.
 
 Rule 5 covers a message's block until it's finished. After that its scores are dropped, and its pieces are ignored.
 
@@ -38,7 +39,7 @@ Rule 5 covers a message's block until it's finished. After that its scores are d
 - Reading a block that doesn't exist is refused. Reading one that's unfinished gives none.
 - Pieces whose scores cancel out still count as heard, and as a change to the scores. Such a block is listed with checks that don't hold, and silence counts for it.
 - A block whose checksum doesn't match keeps its scores, so a wrong piece has to be outweighed by true ones, or the block forgotten.
-- Only a block's latest decoding is remembered. Any other limit on rounds, higher or lower, decodes it again.
+- Only a block's latest decoding is remembered, whichever kind of attempt made it. Any other limit on rounds, higher or lower, decodes it again.
 
 ### Single blocks
 - A single block isn't shuffled and has no checksum, so a burst of inverted bits can give a wrong payload.

@@ -50,6 +50,7 @@ A message is cut into blocks, numbered from 0, and the last may be short. A bloc
 | `receiver.add(block, piece, scores)` | Adds a score (`i8`, on any one scale) for each bit, in the order sent. Pieces may come in any order, and repeats add up. One for a finished block is ignored. |
 | `receiver.add_measurements(block, piece, measurements, gain)` | Does the same with [real numbers](#measurements). |
 | `receiver.attempt(max_rounds = 50)` | Decodes each unfinished block whose scores or limit have changed. A block is finished once every check holds and its checksum matches. Returns `:message` if all are, and otherwise `:unfinished`, which lists the rest. |
+| `receiver.attempt_block(block, max_rounds = 50)` | Does that for [just one block](#which-attempt-to-make). Returns `:finished`, now or earlier, or else `:unfinished` with what a whole attempt would list for it. |
 | `receiver.forget_block(block)` | Drops an unfinished block's scores and hearings, so that it's as in a new receiver. A finished block is left as it is. |
 | `receiver.bytes_in(block)` | Returns a finished block's bytes, or none. |
 
@@ -60,6 +61,18 @@ Each block in that list has a `reason`: `:nothing_heard`, `:unmet_checks` with t
 **Forget a block that was jammed.** An unfinished block keeps every score until you do, so junk has to be outweighed. By the plan above, a piece 0 whose measurements are all 6.0 at gain 24 takes 25 perfect pieces to outweigh. After `forget_block`, it takes one.
 
 The checksum also covers the block's number, and the message's number and length, so give each message its own number. A block that decodes wrongly has about 1 chance in 4 billion of matching it. It's no defense against someone who forges pieces.
+
+### Which attempt to make
+**As each piece arrives, call `attempt_block`.** Its time doesn't grow with the number of blocks. By the plan above, bench/arrivals.stet sends and decodes an undamaged 10 MB that way in about 1 s, and 20 MB in 2 s.
+
+```stet fragment
+receiver.add(block, piece, scores)
+if receiver.attempt_block(block) is :unfinished(request) { ask_for(block, request.next_piece) }
+```
+
+**After a batch of pieces, call `attempt`,** to get all of the requests at once, or the message. It visits every block, so with one after every piece, that 10 MB takes 30 s.
+
+The two can be mixed freely. Neither decodes a block again if its scores and the limit are unchanged since either last did.
 
 ### Measurements
 A radio gives real numbers, near +1 for a 0 and near -1 for a 1. Both receivers take them as they are, with one gain for the call.
@@ -119,7 +132,7 @@ These are from bench/link.stet, which sends 1,000,000 bytes in 8,065 blocks by t
 
 So score any stretch that you distrust as 0.
 
-From its first piece until it's finished, a block's scores take 8 bytes for each of its bits, including all of the extra parity. That's 130 MB if all 8,065 are open at once, so make attempts as a long message arrives.
+From its first piece until it's finished or forgotten, a block's scores take 8 bytes for each of its bits, including all of the extra parity. That's 130 MB if all 8,065 are open at once, so attempt each block of a long message as it arrives.
 
 A plan builds a code, and each end builds another for a short last block. That takes under a millisecond for the plan above, but from seconds to minutes for blocks of several megabytes.
 
@@ -273,11 +286,12 @@ A piece or a block is *undamaged* if every score or measurement has the right si
 - That messages get through noise and bursts, and how quickly.
 - That the checksum is a CRC-32C which notices wrong bytes and stray pieces. The proofs take it as it's written.
 - That pieces are shuffled, and stay the same from one version to the next.
-- That an attempt doesn't decode an unchanged block again, and that the calls on messages don't panic.
+- That attempting one block doesn't get slower with more blocks.
+- That neither kind of attempt decodes an unchanged block again, and that the calls on messages don't panic.
 - That a measurement's halves go away from zero, and that `add_measurements` doesn't panic.
 - That damage is repaired, and that extra parity helps. What a check tells its bits in one step is proved to follow the min-sum rule, but the whole decoder is only compared with a plain version.
 - That right scores don't spoil a noisy block that decodes, however they pile up. The decoder rescales the totals, and that's proved to keep their signs, but not their relative strengths.
-- How much damage it takes to get a wrong payload, including the table of bursts.
+- How much damage it takes to get a wrong payload, including the tables of noise, strong wrong scores and bursts.
 - How many bits a check covers, and that the least parity is quick to build.
 - That a seed gives the same code from one version to the next, and that asking for more extra parity doesn't change the earlier bits.
 - That `scores_of` gives the right scores, and that `bits_in` and repeated calls of `add` don't panic on valid arguments.

@@ -11,6 +11,9 @@ WrongScoreCount is Shown {
 // `:unfinished` lists at least one block, in order.
 pub type Attempt = message(List<u8>) | unfinished(List<Unfinished>)
 
+// `:finished` includes a block that an earlier attempt finished.
+pub type BlockAttempt = finished | unfinished(Unfinished)
+
 // `next_piece` is the one to ask for: the one heard least, and the lowest on a tie.
 pub data Unfinished { block: Size, reason: Reason, next_piece: Size }
 
@@ -188,6 +191,8 @@ pub fn MessageReceiver.forget_block(edit self, block: Int) fails NoSuchBlock {
 
 // Decodes the unfinished blocks, with at most `max_rounds` rounds for each. Returns the message if
 // that leaves none. A block isn't decoded again unless its scores or the limit have changed.
+//
+// It visits every block, so use `attempt_block` to decode pieces as they arrive.
 pub fn MessageReceiver.attempt(edit self, max_rounds: Size = ldpc.default_max_rounds) -> Attempt {
   claim identical(@outline, old @outline) and every at, before in old @blocks {
     @blocks[at].was_judged(before, @outline.label(at), max_rounds)
@@ -248,6 +253,36 @@ pub fn MessageReceiver.attempt(edit self, max_rounds: Size = ldpc.default_max_ro
 
   if not unfinished.is_empty() { return :unfinished(unfinished) }
   :message(@blocks.flat_map(block => block.bytes() else panic("every block is finished")))
+}
+
+// Does what `attempt` does, for just one block. Its time doesn't grow with the number of blocks.
+pub fn MessageReceiver.attempt_block(
+  edit self,
+  block: Int,
+  max_rounds: Size = ldpc.default_max_rounds,
+) -> BlockAttempt fails NoSuchBlock {
+  claim succeeds == (0 <= block < @block_count())
+  claim identical(@outline, old @outline) and every at, before in old @blocks {
+    if at == block {
+      @blocks[at].was_judged(before, @outline.label(at), max_rounds)
+    } else {
+      identical(@blocks[at], before)
+    }
+  }
+
+  claim if succeeds {
+    match result {
+      :finished => @blocks[block] is :finished(_)
+      :unfinished(listed) => listed.block == block
+        and @blocks[block].reason() == listed.reason
+        and @blocks[block].wants(listed.next_piece)
+    }
+  }
+
+  @outline.check_block(block)
+  edit chosen = @blocks[block]
+  reason = chosen.try_to_finish(@outline.label(block), max_rounds) else return :finished
+  :unfinished(Unfinished { block, reason, next_piece: chosen.next_piece() })
 }
 
 // Returns a block's bytes, or none until an attempt has finished it.

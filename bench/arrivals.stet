@@ -13,8 +13,7 @@ fn measure(length: Size) {
   var receiver = MessageReceiver(plan, 1, length)
   for block in 0..sender.block_count() {
     receiver.add(block, 0, ldpc.scores_of(sender.piece(block, 0), 24))
-    _ = receiver.attempt()
-    if receiver.bytes_in(block) is none { panic("block {block} isn't finished") }
+    if receiver.attempt_block(block) is not :finished { panic("block {block} isn't finished") }
   }
 
   if receiver.attempt() != :message(message) { panic("the message is wrong") }

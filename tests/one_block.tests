@@ -1,6 +1,26 @@
 import sim
-import ldpc/messages { MessageReceiver, MessageSender }
-import ./links { PlanRecipe, counting, undamaged }
+import ldpc/messages { MessageReceiver, MessageSender, NoSuchBlock, Unfinished }
+import ./links { PlanRecipe, counting, right_piece, undamaged, unheard, usual_receiver }
+
+test "blocks can be attempted one at a time" {
+  var receiver = usual_receiver()
+  for block in [0, 1] { receiver.add(block, 0, right_piece(300, block)) }
+  for _ in 0..2 { expect receiver.attempt_block(1) == :finished }
+  expect receiver.bytes_in(1) == counting()[124..248] and receiver.bytes_in(0) is none
+
+  for block in [3, -1, Int.min_value(), Int.max_value()] {
+    expect receiver.attempt_block(block) fails NoSuchBlock { block, block_count: 3 }
+  }
+
+  expect receiver.attempt_block(2) == :unfinished(unheard(2))
+
+  receiver.add(2, 0, right_piece(300, 2, lost: 64))
+  expect receiver.attempt_block(2, max_rounds: 0)
+      is :unfinished(Unfinished { block: 2, reason: :unmet_checks(checks), next_piece: 1 })
+    and checks.size == 371
+  expect receiver.attempt_block(2, max_rounds: 50) == :finished
+  expect receiver.attempt() == :message(counting())
+}
 
 // Returns what it takes to add and attempt a message's block 0, when it's new and then again.
 fn bytes_allocated(recipe: PlanRecipe, block_count: Size, lost: Size) -> Int {
@@ -11,7 +31,7 @@ fn bytes_allocated(recipe: PlanRecipe, block_count: Size, lost: Size) -> Int {
   sim.bytes_allocated(() => {
     for _ in 0..2 {
       receiver.add(0, 0, scores)
-      _ = receiver.attempt()
+      _ = receiver.attempt_block(0)
     }
   })
 }

@@ -4,7 +4,7 @@
 import crc
 import ldpc { Code, Receiver, Score }
 import random
-import ldpc/messages { Attempt, MessageReceiver, MessageSender, Reason, Unfinished }
+import ldpc/messages { Attempt, BlockAttempt, MessageReceiver, MessageSender, Reason, Unfinished }
 import ./helpers { clean_scores, noisy_scores, plain_score }
 import ./links { PlanRecipe }
 
@@ -62,7 +62,7 @@ fn PlainBlock.least_heard(self) -> Size {
   List.filled_by(@positions.size, piece => piece).sorted_by(piece => (@hearings(piece), piece))[0]
 }
 
-fn PlainBlock.attempt(edit self, max_rounds: Size) -> Reason? {
+fn PlainBlock.decode(edit self, max_rounds: Size) -> Reason? {
   if @bytes is not none { return none }
   if @heard.is_empty() { return :nothing_heard }
 
@@ -82,13 +82,15 @@ fn PlainBlock.attempt(edit self, max_rounds: Size) -> Reason? {
   }
 }
 
+fn PlainBlock.attempt(edit self, block: Size, max_rounds: Size) -> BlockAttempt {
+  reason = @decode(max_rounds) else return :finished
+  :unfinished(Unfinished { block, reason, next_piece: @least_heard() })
+}
+
 fn plain_attempt(edit blocks: [PlainBlock], max_rounds: Size) -> Attempt {
   var unfinished = List<Unfinished>(), message = List<u8>()
   for at, edit block in blocks {
-    if block.attempt(max_rounds) is some(reason) {
-      unfinished.push(Unfinished { block: at, reason, next_piece: block.least_heard() })
-    }
-
+    if block.attempt(at, max_rounds) is :unfinished(listed) { unfinished.push(listed) }
     if block.bytes is some(bytes) { message.extend(bytes) }
   }
 
@@ -96,7 +98,7 @@ fn plain_attempt(edit blocks: [PlainBlock], max_rounds: Size) -> Attempt {
 }
 
 type Link = clean | inverted | noisy | patchy | silent | all_zeros
-type Step = give(Gift) | attempt(Rounds) | forget(u8)
+type Step = give(Gift) | attempt(Rounds) | attempt_block((u8, Rounds)) | forget(u8)
 type Rounds = Int where 0 <= it <= 3
 
 // Piece 0 is favored, since little finishes without it. With a gain, it goes as measurements.
@@ -152,6 +154,10 @@ test "both ends agree with the plain version" (
         block.add(piece, scores)
       }
       :attempt(rounds) => expect receiver.attempt(rounds) == plain_attempt(edit blocks, rounds)
+      :attempt_block((block, rounds)) => {
+        at = Int(block) % blocks.size
+        expect receiver.attempt_block(at, rounds) == blocks[at].attempt(at, rounds)
+      }
       :forget(block) => {
         at = Int(block) % blocks.size
         receiver.forget_block(at)

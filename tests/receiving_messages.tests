@@ -127,26 +127,36 @@ test "a new limit on rounds decodes a block again" {
   expect receiver.bytes_in(0) == counting(124)
 }
 
+type Kind = whole | one_block
+
 // Decoding copies a block's 2,048 totals, which is far more than an attempt otherwise allocates.
-fn decodes(edit receiver: MessageReceiver, max_rounds: Size = 50) -> Bool {
-  sim.bytes_allocated(() => { _ = receiver.attempt(max_rounds) }) >= 8 * 2048
+fn Kind.decodes(self, edit receiver: MessageReceiver, max_rounds: Size = 50) -> Bool {
+  allocated = sim.bytes_allocated(() => {
+    match self {
+      :whole => _ = receiver.attempt(max_rounds)
+      :one_block => _ = receiver.attempt_block(0, max_rounds)
+    }
+  })
+
+  allocated >= 8 * 2048
 }
 
-test "a block isn't decoded again unless its scores or the limit changed" {
+test "neither kind of attempt decodes a block again unless its scores or the limit changed" {
+  (first, second) = (each(Kind.all), each(Kind.all))
   zeros = List.filled(1280, i8(20))
   var receiver = usual_receiver()
-  expect not decodes(edit receiver)
+  expect not first.decodes(edit receiver)
 
   receiver.add(0, 0, zeros)
-  expect decodes(edit receiver)
-  expect not decodes(edit receiver)
+  expect first.decodes(edit receiver)
+  expect not second.decodes(edit receiver)
 
   receiver.add(0, 0, only_first(0, zeros))
   expect receiver.add(0, 1, zeros) fails WrongScoreCount { .. }
-  expect not decodes(edit receiver)
+  expect not second.decodes(edit receiver)
 
   receiver.add(0, 0, zeros)
-  expect decodes(edit receiver)
-  expect decodes(edit receiver, 49)
-  expect not decodes(edit receiver, 49)
+  expect first.decodes(edit receiver)
+  expect second.decodes(edit receiver, 49)
+  expect not first.decodes(edit receiver, 49)
 }
