@@ -246,9 +246,10 @@ A piece or a block is *undamaged* if every score or measurement has the right si
 
 **Messages**
 - You get a block's bytes only if its scores decoded to bits for which every check holds and the checksum matches. They never change afterwards, and the message is those bytes, in order.
-- The undamaged first pieces give the exact message, in any order and whatever the limit on rounds, unless wrong scores were added too.
-- Scores that are all right or 0 never give a wrong byte, whatever pieces and attempts come in whatever order.
+- The undamaged first pieces give the exact message, in any order and whatever the limit on rounds, unless wrong scores were added too, or you forget a block after its piece.
+- Scores that are all right or 0 never give a wrong byte, whatever you add, attempt or forget, in whatever order.
 - An attempt that doesn't return the message lists just the unfinished blocks, in order. Each has the reason that decoding it afresh would give, and the piece heard least, the lowest on a tie.
+- Attempting one block changes no other, and no finished bytes. Attempting each by itself, in any order, leaves the receiver just as a whole attempt does, and gives the same reasons and requests.
 - Until a block is finished, each score is added to its own bit's total. None is lost unless you forget that block.
 - Forgetting an unfinished block leaves it as in a new receiver. It changes no other block, and no finished bytes.
 - A piece for an unfinished block counts as one hearing, unless it's silent. Then it counts as a quarter if anything of the block has been heard, and changes nothing else.

@@ -1,7 +1,7 @@
 // Laws about several calls. This file is only here for its proofs, and users can't import it.
 
 import ./ldpc { Code, Outcome, Receiver, Score }
-import ./messages { MessageReceiver, MessageSender, Plan }
+import ./messages { MessageReceiver, MessageSender, Plan, Unfinished }
 
 // Sizes are either refused or built, whatever the seed. No list could hold a longer block.
 pub fn can_build(seed: Int, payload_bits: Size, parity_bits: Size, extra_bits: Size) -> Bool {
@@ -90,42 +90,48 @@ pub fn is_never_misled(
   proof_only(not (are_right and outcome is :decoded(found) and found.payload != payload))
 }
 
-// Some scores for a piece. If there's a limit on rounds, an attempt follows them.
-pub data Arrival { block: Int, piece: Int, scores: List<Score>, max_rounds: Size? }
+pub type Call = add(Arrival) | attempt(Size) | attempt_block((Int, Size)) | forget_block(Int)
+pub data Arrival { block: Int, piece: Int, scores: List<Score> }
 
-// Scores that are right or 0 never give a wrong byte, whatever pieces and attempts come in whatever
-// order. If they include each block's piece 0 with no score of 0, they give the exact message.
+// Scores that are right or 0 never give a wrong byte, whatever calls come in whatever order. They
+// give the exact message if each block has had a piece 0 with no score of 0, and hasn't been
+// forgotten since.
 pub fn message_arrives(
   plan: Plan,
   number: Int,
   message: List<u8>,
-  arrivals: [Arrival],
+  calls: [Call],
   max_rounds: Size,
 ) -> ProofOnly<Bool> {
   claim succeeds and result
 
   sender = MessageSender(plan, number, message)
-  var receiver = MessageReceiver(plan, number, message.size)
-  for done, arrival in arrivals {
+  var receiver = MessageReceiver(plan, number, message.size), with_first_piece = Set<Int>()
+  for call in calls {
     invariant receiver.follows(sender, message)
-    invariant every earlier in arrivals[..done] {
-      if is_whole_first(earlier) { receiver.has_enough(earlier.block) }
+    invariant every block in with_first_piece { receiver.has_enough(block) }
+
+    match call {
+      :add(arrival) => {
+        // The law is only about pieces that exist, with scores that are right or 0.
+        bits = sender.piece(arrival.block, arrival.piece) catch _ { return proof_only(true) }
+        if not agree(arrival.scores, bits) { return proof_only(true) }
+
+        prove sender.agrees_with(arrival.block, arrival.piece, arrival.scores)
+        receiver.add(arrival.block, arrival.piece, arrival.scores)
+        if is_whole_first(arrival) { with_first_piece.add(arrival.block) }
+      }
+      :attempt(limit) => _ = receiver.attempt(limit)
+      :attempt_block((block, limit)) => _ = receiver.attempt_block(block, limit) catch _ {}
+      :forget_block(block) => {
+        receiver.forget_block(block) catch _ {}
+        _ = with_first_piece.swap_remove(block)
+      }
     }
-
-    // The law is only about pieces that exist, with scores that are right or 0.
-    bits = sender.piece(arrival.block, arrival.piece) catch _ { return proof_only(true) }
-    if not agree(arrival.scores, bits) { return proof_only(true) }
-
-    prove sender.agrees_with(arrival.block, arrival.piece, arrival.scores)
-    receiver.add(arrival.block, arrival.piece, arrival.scores)
-    if arrival.max_rounds is some(limit) { _ = receiver.attempt(limit) }
   }
 
   attempt = receiver.attempt(max_rounds)
-  spec has_first_pieces = every block in 0..sender.block_count() {
-    any arrival in arrivals { arrival.block == block and is_whole_first(arrival) }
-  }
-
+  spec has_first_pieces = every block in 0..sender.block_count() { with_first_piece.has(block) }
   spec blocks_are_right = every block in 0..receiver.block_count() {
     if receiver.bytes_in(block) is some(bytes) { bytes == plan.share_of(message, block) }
   }
@@ -142,9 +148,7 @@ fn agree(scores: [Score], bits: [Bool]) -> Bool {
   scores.size == bits.size and every at, score in scores { score == 0 or (score < 0) == bits[at] }
 }
 
-spec fn is_whole_first(arrival: Arrival) -> Bool {
-  arrival.piece == 0 and not arrival.scores.has(0)
-}
+fn is_whole_first(arrival: Arrival) -> Bool { arrival.piece == 0 and not arrival.scores.has(0) }
 
 pub data FirstPiece { block: Int, measurements: List<F64>, gain: F64 }
   where 0.0 < gain < F64.infinity()
@@ -184,5 +188,31 @@ pub fn measured_message_arrives(
       :message(found) => found == message
       :unfinished(_) => not has_first_pieces
     }
+  )
+}
+
+// Attempting each block by itself, in any order, does just what a whole attempt does. The receiver
+// ends up the same, and the same blocks are unfinished, with the same reasons and requests.
+pub fn attempts_agree(start: MessageReceiver, order: [Size], max_rounds: Size) -> ProofOnly<Bool> {
+  require order.all(block => block < start.block_count())
+  require every block in 0..start.block_count() { order.has(block) }
+  claim succeeds and result
+
+  var by_block = copy start, answers = List<Unfinished>()
+  for done, block in order {
+    invariant by_block.has_attempted(start, order[..done], max_rounds, answers)
+
+    if by_block.attempt_block(block, max_rounds) is :unfinished(answer) { answers.push(answer) }
+  }
+
+  var whole = copy start
+  listed = if whole.attempt(max_rounds) is :unfinished(blocks) { blocks } else { [] }
+  prove identical(by_block, whole)
+  proof messages.answers_match(whole, listed, answers)
+  proof messages.answers_match(whole, answers, listed)
+  proof_only(
+    identical(by_block, whole)
+      and listed.all(each => answers.has(each))
+      and answers.all(each => listed.has(each))
   )
 }

@@ -273,9 +273,30 @@ pub fn MessageReceiver.attempt_block(
   claim if succeeds {
     match result {
       :finished => @blocks[block] is :finished(_)
-      :unfinished(listed) => listed.block == block
-        and @blocks[block].reason() == listed.reason
-        and @blocks[block].wants(listed.next_piece)
+      :unfinished(listed) => listed.block == block and listed.describes(@blocks)
+    }
+  }
+
+  // It stays true to the sender, and a block that had enough still has.
+  claim every sender: MessageSender {
+    every message: List<u8> {
+      if (old self).follows(sender, message) {
+        @follows(sender, message) and every at in 0..@blocks.size {
+          if (old self).has_enough(at) { @has_enough(at) }
+        }
+      }
+    }
+  } by {
+    if succeeds {
+      judging_stays_true(
+        @outline.format(block),
+        @outline.label(block),
+        (old @blocks)[block],
+        @blocks[block],
+        max_rounds,
+        sender.bits(block),
+        @outline.share_of(message, block),
+      )
     }
   }
 

@@ -78,18 +78,57 @@ spec fn Block.wants(self, piece: Size) -> Bool {
   }
 }
 
+spec fn Unfinished.describes(self, blocks: [Block]) -> Bool {
+  @block < blocks.size and blocks[@block].reason() == @reason and blocks[@block].wants(@next_piece)
+}
+
 // Says that just the unfinished blocks below `end` are listed, in order.
 spec fn lists_unfinished(listed: [Unfinished], blocks: [Block], end: Int) -> Bool {
   end <= blocks.size
-    and (every each in listed {
-      each.block < end
-        and blocks[each.block].reason() == each.reason
-        and blocks[each.block].wants(each.next_piece)
-    })
+    and (every each in listed { each.block < end and each.describes(blocks) })
     and (every at in 0..end {
       blocks[at] is :finished(_) or any each in listed { each.block == at }
     })
     and every at in 1..listed.size { listed[at - 1].block < listed[at].block }
+}
+
+// Says that just the `attempted` blocks were judged, and that `answers` are for those of them that
+// are unfinished.
+internal spec fn MessageReceiver.has_attempted(
+  self,
+  before: MessageReceiver,
+  attempted: [Size],
+  max_rounds: Size,
+  answers: [Unfinished],
+) -> Bool {
+  identical(@outline, before.outline)
+    and (every each in answers { each.describes(@blocks) and attempted.has(each.block) })
+    and every at, block in @blocks {
+      if attempted.has(at) {
+        block.was_judged(before.blocks[at], @outline.label(at), max_rounds)
+          and (block is :finished(_) or any each in answers { each.block == at })
+      } else {
+        identical(block, before.blocks[at])
+      }
+    }
+}
+
+// A block has only one reason and one request, so a list for every unfinished block has any answer.
+internal proof fn answers_match(
+  receiver: MessageReceiver,
+  answers: [Unfinished],
+  all: [Unfinished],
+) {
+  require every each in answers { each.describes(receiver.blocks) }
+  require every each in all { each.describes(receiver.blocks) }
+  require every at, block in receiver.blocks {
+    block is :finished(_) or any each in all { each.block == at }
+  }
+
+  claim every answer in answers { all.has(answer) } by {
+    prove receiver.blocks[answer.block] is not :finished(_)
+    prove every each in all { each.block != answer.block or each == answer }
+  }
 }
 
 spec fn joined(blocks: [Block]) -> [u8] {
