@@ -286,18 +286,6 @@ pub fn MessageReceiver.attempt_block(
         }
       }
     }
-  } by {
-    if succeeds {
-      judging_stays_true(
-        @outline.format(block),
-        @outline.label(block),
-        (old @blocks)[block],
-        @blocks[block],
-        max_rounds,
-        sender.bits(block),
-        @outline.share_of(message, block),
-      )
-    }
   }
 
   @outline.check_block(block)

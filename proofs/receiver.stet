@@ -126,7 +126,6 @@ internal proof fn answers_match(
   }
 
   claim every answer in answers { all.has(answer) } by {
-    prove receiver.blocks[answer.block] is not :finished(_)
     prove every each in all { each.block != answer.block or each == answer }
   }
 }
