@@ -23,7 +23,7 @@ None.
 17. Forgetting or attempting one block changes no other block, and no finished bytes.
 18. Attempting each block by itself, in any order, does just what a whole attempt does.
 
-Rule 5 covers a message's block until it's finished. After that its scores are dropped, and its pieces are ignored.
+Rule 5 covers a message's block until it's finished. After that its scores are dropped, and its pieces are ignored. It's about scores and not requests, which do depend on whether silence came before anything of the block was heard.
 
 ## Other rules
 ### Measurements

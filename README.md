@@ -259,7 +259,7 @@ A piece or a block is *undamaged* if every score or measurement has the right si
 - A complete block whose measurements all have the right sign gives its exact payload, however faint they are, with any accepted gain. Such first pieces give the exact message.
 - A measurement always counts for its own bit, however large or faint it is. One that's zero or not a number counts for neither.
 - With one gain, a stronger measurement never counts for less than a weaker one, even if they're for different bits.
-- A measurement counts for its size times the gain, rounded by `F64.round` and kept between 1 and 127. An infinity counts for 127.
+- A measurement that has a sign counts for its size times the gain, rounded by `F64.round` and kept between 1 and 127. An infinity counts for 127.
 - Each is added to its own bit's total, unless its message's block is finished. No other total or block changes.
 - Measurements are refused just when the gain is bad, or scores would be refused too. A bad gain is named only if nothing else is wrong. A refusal changes nothing.
 
