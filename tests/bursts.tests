@@ -46,7 +46,7 @@ fn bursts(code: Code, order: Order, damage: Damage) -> Tally {
   tally
 }
 
-// This records a weakness. Curing it would change every seed's code (see NOTES.md).
+// This records a weakness. Curing it would change every seed's code, against NOTES.md's rule 7.
 test "an inverted burst can give a wrong payload" {
   expect bursts(Code(7, 256, 256), :in_order, :inverted) == Tally { stuck: 13, wrong: 2 }
   expect bursts(Code(7, 1024, 256), :in_order, :inverted) == Tally { stuck: 29, wrong: 10 }
