@@ -108,6 +108,15 @@ test "a small payload can have any amount of extra parity" {
   expect_well_formed(Code(8, each(0, 1, 12), 8, extra_bits: 1500))
 }
 
+test "a check can cover just one bit, which is extra parity and is 0" {
+  code = Code(7, 1025, 256, 20_000)
+  lone_bits = all_checks(code).filter(bits => bits.size == 1).map(bits => bits[0])
+  expect lone_bits.size == 279
+
+  block = code.encode(List.filled(1025, true))
+  expect lone_bits.all(bit => bit >= 1025 + 256 and not block[bit])
+}
+
 // A sender and a receiver may have different versions, so a change to these breaks their link.
 // There's one for each way that a core is built.
 test "a seed's code never changes" {

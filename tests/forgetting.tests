@@ -36,3 +36,17 @@ test "a forgotten block has no hearings, and silence counts for nothing again" {
   receiver.add(0, 0, right_piece(300, 0, lost: 320))
   expect listed(receiver.attempt())[0].next_piece == 1
 }
+
+test "only an attempt makes a block safe from forgetting" {
+  var receiver = usual_receiver()
+  receiver.add(0, 0, right_piece(300, 0))
+  receiver.forget_block(0)
+  expect receiver.attempt_block(0) == :unfinished(unheard(0))
+
+  receiver.add(0, 0, right_piece(300, 0))
+  expect receiver.attempt_block(0, max_rounds: 0) == :finished
+
+  receiver.add(0, 0, List.filled(1280, i8(0)))
+  receiver.forget_block(0)
+  expect receiver.attempt_block(0) == :finished and receiver.bytes_in(0) == counting(124)
+}

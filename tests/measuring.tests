@@ -85,6 +85,15 @@ test "measurements add up with repeats, other gains and scores, in any order" {
   expect receiver.totals[0] == 230
 }
 
+test "each call is rounded by itself" {
+  var receiver = small_receiver()
+  for measurement in [0.001, -0.06] { receiver.add_measurements(0, [measurement], 24.0) }
+  for _ in 0..3 { receiver.add_measurements(1, [0.001], 24.0) }
+  receiver.add(2, [-128])
+  receiver.add_measurements(2, [infinity], 24.0)
+  expect receiver.totals == [0, 3, -1] + List.filled(13, 0)
+}
+
 test "a bad gain is refused, even with no measurements" {
   var receiver = small_receiver()
   gain = each(0.0, -0.0, -24.0, infinity, -infinity, F64.nan())

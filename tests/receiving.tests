@@ -1,4 +1,4 @@
-import ldpc { Code, OutsideBlock, Receiver, Score }
+import ldpc { Code, Decoded, OutsideBlock, Receiver, Score, Stuck }
 import random
 import ./helpers { Recipe, clean_scores, expect_honest, payload_of, random_payload, receive }
 
@@ -60,4 +60,13 @@ test "a piece may reach the end of the block, but not pass it" {
   receiver.add(40, [])
   start = each(-1, 39, Int.min_value(), Int.max_value())
   expect receiver.add(start, [1, 2]) fails OutsideBlock { start, count: 2, block_bits: 40 }
+}
+
+test "an empty payload still needs evidence" {
+  code = Code(7, 0, 5)
+  expect code.encode([]) == List.filled(5, false)
+  expect Receiver(code).decode()
+    == :stuck(Stuck { unmet_checks: [0, 1, 2, 3, 4], guess: [0, 0, 0, 0, 0] })
+  expect receive(code, [1, 1, 1, 1, 1]).decode()
+    == :decoded(Decoded { payload: [], block: List.filled(5, false), rounds: 0 })
 }

@@ -160,3 +160,19 @@ test "neither kind of attempt decodes a block again unless its scores or the lim
   expect second.decodes(edit receiver, 49)
   expect not first.decodes(edit receiver, 49)
 }
+
+test "of a piece's faults, the block is named first, then the piece, then the count" {
+  var receiver = usual_receiver()
+  expect receiver.add(3, 5, []) fails NoSuchBlock { block: 3, block_count: 3 }
+  expect receiver.add(2, 5, []) fails NoSuchPiece { piece: 5, piece_count: 5 }
+  expect receiver.add(2, 4, []) fails WrongScoreCount { count: 0, expected: 168 }
+}
+
+test "an empty message has no block 0" {
+  var receiver = MessageReceiver(usual_plan(), 1, 0)
+  expect receiver.attempt_block(0) fails NoSuchBlock { block: 0, block_count: 0 }
+  expect receiver.forget_block(0) fails NoSuchBlock { block: 0, block_count: 0 }
+  expect receiver.bytes_in(0) fails NoSuchBlock { block: 0, block_count: 0 }
+  expect receiver.add(0, 0, []) fails NoSuchBlock { block: 0, block_count: 0 }
+  expect receiver.attempt() == :message([])
+}

@@ -69,3 +69,9 @@ fn fingerprint(sender: MessageSender) -> Int {
 
   hash
 }
+
+test "of a plan's faults, the bytes are named first, then the bits per piece, then the parity" {
+  expect Plan(7, 0, 0, 0, 0) fails BadPlan.no_bytes_per_block
+  expect Plan(7, 124, 0, 0, 0) fails BadPlan.no_bits_per_piece
+  expect Plan(7, 124, 0, 0, 1) fails TooLittleParity { least_parity_bits: 47, .. }
+}

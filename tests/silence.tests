@@ -1,6 +1,6 @@
 import ldpc { BadGain, Score }
 import ldpc/messages { MessageReceiver, MessageSender, Unfinished, WrongScoreCount }
-import ./links { PlanRecipe, counting, listed, right_piece, unheard, usual_plan }
+import ./links { PlanRecipe, counting, listed, right_piece, unheard, usual_plan, usual_receiver }
 
 fn zeros(piece: Int) -> List<Score> { right_piece(124, 0, piece).map(_ => 0) }
 
@@ -58,4 +58,29 @@ test "once a block is heard, every piece gets its turn, whichever are lost" (
   }
 
   expect answered.size == sender.piece_count()
+}
+
+test "silence belongs to its block" {
+  var receiver = usual_receiver()
+  for block in [0, 1] { receiver.add(block, 0, right_piece(300, block, lost: 320)) }
+  before = listed(receiver.attempt())
+
+  receiver.add(0, 1, List.filled(200, i8(0)))
+  receiver.add(2, 0, List.filled(704, i8(0)))
+  expect listed(receiver.attempt()) == [
+    Unfinished { block: 0, reason: before[0].reason, next_piece: 2 },
+    Unfinished { block: 1, reason: before[1].reason, next_piece: 1 },
+    unheard(2),
+  ]
+  expect before[2] == unheard(2)
+}
+
+test "extra parity that comes first opens its block, so a silent piece 0 then counts" {
+  var receiver = usual_receiver()
+  receiver.add(0, 1, right_piece(300, 0, 1))
+  :unfinished(first) = receiver.attempt_block(0) else panic("it's finished")
+  expect first is Unfinished { block: 0, reason: :unmet_checks(_), next_piece: 0 }
+
+  receiver.add(0, 0, List.filled(1280, i8(0)))
+  expect receiver.attempt_block(0) == :unfinished(Unfinished { ..first, next_piece: 2 })
 }
