@@ -2,7 +2,7 @@
 
 pub module
 
-part receiver, sender, proofs/receiver, proofs/right_bytes
+part block, judge, receiver, sender, proofs/receiver, proofs/right_bytes
 
 import ./checksum { Label, checksum_bytes, is_seal }
 import ./ldpc { BadGain, Code, Receiver, Score, TooLittleParity }
