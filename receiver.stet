@@ -1,4 +1,5 @@
-// The calls that receive a message. block.stet does their work on each block.
+// The calls that receive a message. block.stet does their work on each block. The terms in their
+// claims are in proofs/receiver.stet, and those about the sender in proofs/right_bytes.stet.
 
 part of messages
 
@@ -47,57 +48,12 @@ pub fn MessageReceiver.piece_count(self) -> Size { @outline.piece_count() }
 // it counts as a quarter of a hearing, so that the requests move on.
 pub fn MessageReceiver.add(edit self, block: Int, piece: Int, scores: [Score])
     fails NoSuchBlock | NoSuchPiece | WrongScoreCount {
-  claim succeeds
-    == (0 <= block < @block_count()
-      and 0 <= piece < @piece_count()
-      and scores.size == @outline.format(block).pieces.value[piece].order.size)
+  claim succeeds == @outline.has_piece(block, piece, scores.size)
+  claim if succeeds { @has_taken(old self, block, piece, scores) }
   claim if fails { identical(self, old self) }
-
-  // It changes no other block, and none that's finished. It finishes none either.
-  claim identical(@outline, old @outline) and every at, before in old @blocks {
-    identical(@blocks[at], before)
-      or (at == block and before is not :finished(_) and @blocks[at] is :open(_))
-  }
-
-  claim if succeeds and scores.any(score => score != 0) {
-    @blocks[block].has_added(
-      (old @blocks)[block],
-      piece,
-      @outline.format(block).pieces.value[piece],
-      scores,
-    )
-  } else if succeeds {
-    @blocks[block].has_counted_silence((old @blocks)[block], piece)
-  }
-
-  // Once a block is open, every answer counts, so no piece can be asked for without end.
-  claim if succeeds and (old @blocks)[block] is :open(_) {
-    @blocks[block].quarters_heard(piece) > (old @blocks)[block].quarters_heard(piece)
-  }
-
-  // Right scores keep it true to the sender, and a whole piece 0 is then enough for its block.
-  claim every sender: MessageSender {
-    every message: List<u8> {
-      if (old self).follows(sender, message) and sender.agrees_with(block, piece, scores) {
-        succeeds and @follows(sender, message) and every at in 0..@blocks.size {
-          if (old self).has_enough(at) or (at == block and piece == 0 and not scores.has(0)) {
-            @has_enough(at)
-          }
-        }
-      }
-    }
-  } by {
-    if succeeds and scores.any(score => score != 0) {
-      adding_stays_true(
-        @outline.format(block),
-        @outline.label(block),
-        (old @blocks)[block],
-        @blocks[block],
-        piece,
-        scores,
-        sender.bits(block),
-        @outline.share_of(message, block),
-      )
+  claim @heeds_right_scores(old self, block, piece, scores) by {
+    if succeeds {
+      taking_heeds_right_scores(old self, self, block, piece, scores)
     }
   }
 
@@ -125,7 +81,7 @@ pub fn MessageReceiver.add_measurements(
     fails NoSuchBlock
   } else if not 0 <= piece < @piece_count() {
     fails NoSuchPiece
-  } else if measurements.size != @outline.format(block).pieces.value[piece].order.size {
+  } else if not @outline.has_piece(block, piece, measurements.size) {
     fails WrongScoreCount
   } else if not ldpc.is_gain(gain) {
     fails BadGain
@@ -133,24 +89,9 @@ pub fn MessageReceiver.add_measurements(
     succeeds
   }
 
-  // The rest is what `add` claims for their scores.
   spec scores = measurements.map(each => ldpc.measured_score(each, gain))
+  claim if succeeds { @has_taken(old self, block, piece, scores) }
   claim if fails { identical(self, old self) }
-  claim identical(@outline, old @outline) and every at, before in old @blocks {
-    identical(@blocks[at], before)
-      or (at == block and before is not :finished(_) and @blocks[at] is :open(_))
-  }
-
-  claim if succeeds and scores.any(score => score != 0) {
-    @blocks[block].has_added(
-      (old @blocks)[block],
-      piece,
-      @outline.format(block).pieces.value[piece],
-      scores,
-    )
-  } else if succeeds {
-    @blocks[block].has_counted_silence((old @blocks)[block], piece)
-  }
 
   // What `add` would refuse is named ahead of a bad gain.
   check_count(@outline.piece(block, piece), measurements.size)
@@ -183,43 +124,13 @@ pub fn MessageReceiver.forget_block(edit self, block: Int) fails NoSuchBlock {
 //
 // It visits every block, so use `attempt_block` to decode pieces as they arrive.
 pub fn MessageReceiver.attempt(edit self, max_rounds: Size = ldpc.default_max_rounds) -> Attempt {
-  claim identical(@outline, old @outline) and every at, before in old @blocks {
-    @blocks[at].was_judged(before, @outline.label(at), max_rounds)
-  }
-
-  claim match result {
-    :message(message) =>
-      (every block in @blocks { block is :finished(_) }) and message == joined(@blocks)
-    :unfinished(listed) => listed.size > 0 and lists_unfinished(listed, @blocks, @blocks.size)
-  }
+  claim @has_judged_all(old self, max_rounds) and result.describes(@blocks)
 
   // With right scores, it only returns the sender's message, and does once every block has enough.
   claim every sender: MessageSender {
-    every message: List<u8> {
-      if (old self).follows(sender, message) {
-        @follows(sender, message) and match result {
-          :message(found) => found == message
-          :unfinished(_) => any at in 0..@blocks.size { not (old self).has_enough(at) }
-        }
-      }
-    }
+    @stays_true(old self, sender) and result.is_true_to(sender, old self)
   } by {
-    prove every at, block in @blocks {
-      block.is_true_to(sender.bits(at), @outline.share_of(message, at))
-        and (block is :finished(_) or not (old self).has_enough(at))
-    } by {
-      judging_stays_true(
-        @outline.format(at),
-        @outline.label(at),
-        (old @blocks)[at],
-        block,
-        max_rounds,
-        sender.bits(at),
-        @outline.share_of(message, at),
-      )
-    }
-
-    if result is :message(_) { shares_join_up(@outline, message, @blocks) }
+    attempt_stays_true(old self, self, max_rounds, result, sender)
   }
 
   var unfinished = List<Unfinished>()
@@ -266,16 +177,7 @@ pub fn MessageReceiver.attempt_block(
     }
   }
 
-  // It stays true to the sender, and a block that had enough still has.
-  claim every sender: MessageSender {
-    every message: List<u8> {
-      if (old self).follows(sender, message) {
-        @follows(sender, message) and every at in 0..@blocks.size {
-          if (old self).has_enough(at) { @has_enough(at) }
-        }
-      }
-    }
-  }
+  claim every sender: MessageSender { @stays_true(old self, sender) }
 
   @outline.check_block(block)
   edit chosen = @blocks[block]

@@ -51,6 +51,40 @@ spec fn Block.has_counted_silence(self, before: Block, number: Int) -> Bool {
     }
 }
 
+// Says that a block has this piece, and that the piece has `count` bits.
+spec fn Outline.has_piece(self, block: Int, piece: Int, count: Int) -> Bool {
+  0 <= block < @block_count()
+    and 0 <= piece < @piece_count()
+    and count == @format(block).pieces.value[piece].order.size
+}
+
+// Says that a piece's scores were added to its block, or else counted as silence.
+spec fn MessageReceiver.has_taken(
+  self,
+  before: MessageReceiver,
+  block: Int,
+  piece: Int,
+  scores: [Score],
+) -> Bool {
+  if not (identical(@outline, before.outline) and @outline.has_piece(block, piece, scores.size)) {
+    return false
+  }
+
+  // No other block changed, nor any that was finished. None became finished either.
+  is_contained = every at, earlier in before.blocks {
+    identical(@blocks[at], earlier)
+      or (at == block and earlier is not :finished(_) and @blocks[at] is :open(_))
+  }
+
+  given = @outline.format(block).pieces.value[piece]
+  is_contained
+    and if scores.any(score => score != 0) {
+      @blocks[block].has_added(before.blocks[block], piece, given, scores)
+    } else {
+      @blocks[block].has_counted_silence(before.blocks[block], piece)
+    }
+}
+
 // Says that an open block is finished if `judge` accepts it, and otherwise keeps its evidence.
 spec fn Block.was_judged(self, before: Block, label: Label, max_rounds: Size) -> Bool {
   :open(evidence) = before else return identical(self, before)
@@ -60,6 +94,12 @@ spec fn Block.was_judged(self, before: Block, label: Label, max_rounds: Size) ->
       :rejected(reason) => self is :open(kept)
         and identical(kept, Evidence { ..evidence, rejection: Rejection { max_rounds, reason } })
     }
+}
+
+spec fn MessageReceiver.has_judged_all(self, before: MessageReceiver, max_rounds: Size) -> Bool {
+  identical(@outline, before.outline) and every at, earlier in before.blocks {
+    @blocks[at].was_judged(earlier, @outline.label(at), max_rounds)
+  }
 }
 
 spec fn Block.reason(self) -> Reason? {
@@ -90,6 +130,15 @@ spec fn lists_unfinished(listed: [Unfinished], blocks: [Block], end: Int) -> Boo
       blocks[at] is :finished(_) or any each in listed { each.block == at }
     })
     and every at in 1..listed.size { listed[at - 1].block < listed[at].block }
+}
+
+// Says that this is the message if every block is finished, and otherwise lists those that aren't.
+spec fn Attempt.describes(self, blocks: [Block]) -> Bool {
+  match self {
+    :message(message) =>
+      (every block in blocks { block is :finished(_) }) and message == joined(blocks)
+    :unfinished(listed) => listed.size > 0 and lists_unfinished(listed, blocks, blocks.size)
+  }
 }
 
 // Says that just the `attempted` blocks were judged, and that `answers` are for those of them that
