@@ -57,15 +57,8 @@ pub fn MessageReceiver.add(edit self, block: Int, piece: Int, scores: [Score])
     }
   }
 
-  heard = @outline.piece(block, piece)
-  check_count(heard, scores.size)
-  if scores.all(score => score == 0) {
-    if edit @blocks[block] is :open(evidence) { evidence.add_silence(piece) }
-    return
-  }
-
-  if @blocks[block] is :unheard { @blocks[block] = :open(Evidence(@outline.format(block))) }
-  if edit @blocks[block] is :open(evidence) { evidence.add(piece, heard, scores) }
+  check_count(@outline.piece(block, piece), scores.size)
+  @blocks[block].add(@outline.format(block), piece, scores)
 }
 
 // Adds a measurement for each bit of a piece, in the order sent. They count as scores in the way
