@@ -1,12 +1,14 @@
 import ldpc/messages { MessageReceiver, MessageSender, Plan }
 import ./helpers { noisy_scores }
-import ./links { counting, listed, undamaged, usual_plan, usual_receiver, usual_sender }
+import ./links {
+  counting, jammed_piece, listed, right_piece, usual_plan, usual_receiver, usual_sender,
+}
 
 const burst_bits = 64
 
 test "a burst that's scored 0 is repaired from the first piece alone, wherever it starts" {
   set_time_limit(120s)
-  clean = undamaged(usual_sender(), 0)
+  clean = right_piece(usual_sender(), 0)
   fresh = usual_receiver()
   for start in 0..=clean.size - burst_bits {
     var scores = copy clean, receiver = copy fresh
@@ -20,13 +22,13 @@ test "a burst that's scored 0 is repaired from the first piece alone, wherever i
 test "an inverted burst never gives wrong bytes, and the extra pieces repair it" {
   set_time_limit(120s)
   sender = usual_sender()
-  clean = undamaged(sender, 0)
+  clean = right_piece(sender, 0)
   fresh = usual_receiver()
   for start in 0..=clean.size - burst_bits {
     var scores = copy clean, receiver = copy fresh
     for edit score in scores[start..start + burst_bits] { score = -score }
     for piece in 0..=4 {
-      receiver.add(0, piece, if piece == 0 { scores } else { undamaged(sender, 0, piece) })
+      receiver.add(0, piece, if piece == 0 { scores } else { right_piece(sender, 0, piece) })
       _ = receiver.attempt()
       if receiver.bytes_in(0) is some(bytes) { expect bytes == counting(124) }
     }
@@ -67,10 +69,10 @@ test "the checksum catches the blocks that decode wrongly, and repeats repair th
 test "the wrong piece doesn't finish a block, and the true ones outweigh it" {
   sender = usual_sender()
   wrong = each(
-    undamaged(sender, 1),
-    undamaged(MessageSender(usual_plan(), 2, counting()), 0),
-    undamaged(MessageSender(usual_plan(), 1, counting(301)), 0),
-    List.filled(1280, i8(20)),
+    right_piece(sender, 1),
+    right_piece(MessageSender(usual_plan(), 2, counting()), 0),
+    right_piece(usual_sender(301), 0),
+    jammed_piece(),
   )
   var receiver = usual_receiver()
   receiver.add(0, 0, wrong)
@@ -79,7 +81,7 @@ test "the wrong piece doesn't finish a block, and the true ones outweigh it" {
   for _ in 0..15 {
     request = listed(receiver.attempt())[0]
     if request.block != 0 { break }
-    receiver.add(0, request.next_piece, undamaged(sender, 0, request.next_piece))
+    receiver.add(0, request.next_piece, right_piece(sender, 0, request.next_piece))
   }
 
   expect receiver.bytes_in(0) == counting(124)

@@ -1,11 +1,12 @@
 import ldpc/messages { NoSuchBlock, Unfinished }
-import ./links { counting, listed, right_piece, unheard, usual_receiver }
+import ./links { counting, listed, right_piece, silence, unheard, usual_receiver, usual_sender }
 
 test "a jammed block can be forgotten, and the others are kept" {
+  sender = usual_sender()
   var receiver = usual_receiver()
-  receiver.add(0, 0, right_piece(300, 0))
+  receiver.add(0, 0, right_piece(sender, 0))
   receiver.add_measurements(1, 0, List.filled(1280, 6.0), 24.0)
-  receiver.add(2, 0, right_piece(300, 2, lost: 320))
+  receiver.add(2, 0, right_piece(sender, 2, lost: 320))
   before = listed(receiver.attempt())
   expect before is [
     Unfinished { block: 1, reason: :wrong_checksum, next_piece: 1 },
@@ -20,33 +21,34 @@ test "a jammed block can be forgotten, and the others are kept" {
   expect receiver.bytes_in(0) == counting(124)
   expect listed(receiver.attempt()) == [unheard(1), before[1]]
 
-  for block in [1, 2] { receiver.add(block, 0, right_piece(300, block)) }
+  for block in [1, 2] { receiver.add(block, 0, right_piece(sender, block)) }
   expect receiver.attempt() == :message(counting())
 }
 
 test "a forgotten block has no hearings, and silence counts for nothing again" {
-  silence = List.filled(200, i8(0))
+  sender = usual_sender()
   var receiver = usual_receiver()
-  receiver.add(0, 1, right_piece(300, 0, 1))
-  receiver.add(0, 1, silence)
+  receiver.add(0, 1, right_piece(sender, 0, 1))
+  receiver.add(0, 1, silence(200))
   receiver.forget_block(0)
-  receiver.add(0, 1, silence)
+  receiver.add(0, 1, silence(200))
   expect listed(receiver.attempt())[0] == unheard(0)
 
-  receiver.add(0, 0, right_piece(300, 0, lost: 320))
+  receiver.add(0, 0, right_piece(sender, 0, lost: 320))
   expect listed(receiver.attempt())[0].next_piece == 1
 }
 
 test "only an attempt makes a block safe from forgetting" {
+  sender = usual_sender()
   var receiver = usual_receiver()
-  receiver.add(0, 0, right_piece(300, 0))
+  receiver.add(0, 0, right_piece(sender, 0))
   receiver.forget_block(0)
   expect receiver.attempt_block(0) == :unfinished(unheard(0))
 
-  receiver.add(0, 0, right_piece(300, 0))
+  receiver.add(0, 0, right_piece(sender, 0))
   expect receiver.attempt_block(0, max_rounds: 0) == :finished
 
-  receiver.add(0, 0, List.filled(1280, i8(0)))
+  receiver.add(0, 0, silence(1280))
   receiver.forget_block(0)
   expect receiver.attempt_block(0) == :finished and receiver.bytes_in(0) == counting(124)
 }

@@ -10,21 +10,30 @@ pub fn usual_plan() -> Plan {
 
 pub fn counting(length: Size = 300) -> List<u8> { List.filled_by(length, at => u8(at % 251)) }
 
-pub fn usual_sender() -> MessageSender { MessageSender(usual_plan(), 1, counting()) }
-
-pub fn usual_receiver() -> MessageReceiver { MessageReceiver(usual_plan(), 1, 300) }
-
-pub fn undamaged(sender: MessageSender, block: Int, piece: Int = 0) -> List<Score> {
-  clean_scores(sender.piece(block, piece))
+pub fn usual_sender(length: Size = 300) -> MessageSender {
+  MessageSender(usual_plan(), 1, counting(length))
 }
 
-// Returns a piece of the message as scores of 24 or -24, apart from the first `lost`, which are 0.
-pub fn right_piece(length: Size, block: Int, piece: Int = 0, lost: Size = 0) -> List<Score> {
-  sender = MessageSender(usual_plan(), 1, counting(length))
+pub fn usual_receiver(length: Size = 300) -> MessageReceiver {
+  MessageReceiver(usual_plan(), 1, length)
+}
+
+// Returns a piece as scores of 24 or -24, apart from the first `lost`, which are 0.
+pub fn right_piece(
+  sender: MessageSender,
+  block: Int,
+  piece: Int = 0,
+  lost: Size = 0,
+) -> List<Score> {
   var scores = clean_scores(sender.piece(block, piece), 24)
-  scores[..lost].fill(0)
+  scores[..min(lost, scores.size)].fill(0)
   scores
 }
+
+pub fn silence(bits: Size) -> List<Score> { List.filled(bits, 0) }
+
+// Returns a full block's piece 0 with every bit a 0. Every check holds, but the checksum is wrong.
+pub fn jammed_piece() -> List<Score> { List.filled(1280, 24) }
 
 pub fn unheard(block: Size) -> Unfinished {
   Unfinished { block, reason: :nothing_heard, next_piece: 0 }

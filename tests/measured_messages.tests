@@ -1,53 +1,54 @@
 import ldpc { BadGain }
 import ldpc/messages { NoSuchBlock, NoSuchPiece, WrongScoreCount }
 import ./helpers { each_faint_link, levels_of }
-import ./links { counting, listed, undamaged, unheard, usual_receiver, usual_sender }
-
-fn first_piece(block: Int, level: F64) -> List<F64> {
-  levels_of(usual_sender().piece(block, 0), level)
-}
+import ./links { counting, listed, right_piece, unheard, usual_receiver, usual_sender }
 
 test "measurements and scores make up a message" {
+  sender = usual_sender()
   var receiver = usual_receiver()
   for block, level in [0.8, 1000.0, F64.nan()] {
-    receiver.add_measurements(block, 0, first_piece(block, level), gain: 24.0)
+    receiver.add_measurements(block, 0, levels_of(sender.piece(block, 0), level), gain: 24.0)
   }
 
   expect listed(receiver.attempt()) == [unheard(2)]
 
-  receiver.add(2, 0, undamaged(usual_sender(), 2))
+  receiver.add(2, 0, right_piece(sender, 2))
   expect receiver.attempt() == :message(counting())
 }
 
 test "faint but undamaged first pieces give the message" {
+  sender = usual_sender()
   (level, gain) = each_faint_link()
   var receiver = usual_receiver()
   for block in 0..3 {
-    receiver.add_measurements(block, 0, first_piece(block, level), gain)
+    receiver.add_measurements(block, 0, levels_of(sender.piece(block, 0), level), gain)
   }
 
   expect receiver.attempt() == :message(counting())
 }
 
 test "a piece whose measurements all say nothing isn't heard, however often it comes" {
-  silent = first_piece(0, each(0.0, F64.nan()))
+  sender = usual_sender()
+  silent = levels_of(sender.piece(0, 0), each(0.0, F64.nan()))
   var receiver = usual_receiver()
   for _ in 0..5 { receiver.add_measurements(0, 0, silent, 24.0) }
   expect listed(receiver.attempt())[0] == unheard(0)
 }
 
 test "measurements for a finished block are ignored" {
+  sender = usual_sender()
   var receiver = usual_receiver()
   for level in [0.8, -1000.0] {
-    receiver.add_measurements(0, 0, first_piece(0, level), 24.0)
+    receiver.add_measurements(0, 0, levels_of(sender.piece(0, 0), level), 24.0)
     _ = receiver.attempt()
     expect receiver.bytes_in(0) == counting(124)
   }
 }
 
 test "a bad gain is named last, even for a finished block, and no refusal changes anything" {
+  sender = usual_sender()
   var receiver = usual_receiver()
-  receiver.add_measurements(0, 0, first_piece(0, 0.8), 24.0)
+  receiver.add_measurements(0, 0, levels_of(sender.piece(0, 0), 0.8), 24.0)
   _ = receiver.attempt()
 
   ones = List.filled(1280, 1.0)

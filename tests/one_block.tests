@@ -1,10 +1,11 @@
 import sim
 import ldpc/messages { MessageReceiver, MessageSender, NoSuchBlock, Unfinished }
-import ./links { PlanRecipe, counting, right_piece, undamaged, unheard, usual_receiver }
+import ./links { PlanRecipe, counting, right_piece, unheard, usual_receiver, usual_sender }
 
 test "blocks can be attempted one at a time" {
+  sender = usual_sender()
   var receiver = usual_receiver()
-  for block in [0, 1] { receiver.add(block, 0, right_piece(300, block)) }
+  for block in [0, 1] { receiver.add(block, 0, right_piece(sender, block)) }
   for _ in 0..2 { expect receiver.attempt_block(1) == :finished }
   expect receiver.bytes_in(1) == counting()[124..248] and receiver.bytes_in(0) is none
 
@@ -14,7 +15,7 @@ test "blocks can be attempted one at a time" {
 
   expect receiver.attempt_block(2) == :unfinished(unheard(2))
 
-  receiver.add(2, 0, right_piece(300, 2, lost: 64))
+  receiver.add(2, 0, right_piece(sender, 2, lost: 64))
   expect receiver.attempt_block(2, max_rounds: 0)
       is :unfinished(Unfinished { block: 2, reason: :unmet_checks(checks), next_piece: 1 })
     and checks.size == 371
@@ -25,8 +26,7 @@ test "blocks can be attempted one at a time" {
 // Returns what it takes to add and attempt a message's block 0, when it's new and then again.
 fn bytes_allocated(recipe: PlanRecipe, block_count: Size, lost: Size) -> Int {
   length = block_count * recipe.block_bytes
-  var scores = undamaged(MessageSender(recipe.plan(), 1, counting(length)), 0)
-  scores[..min(lost, scores.size)].fill(0)
+  scores = right_piece(MessageSender(recipe.plan(), 1, counting(length)), 0, lost: lost)
   var receiver = MessageReceiver(recipe.plan(), 1, length)
   sim.bytes_allocated(() => {
     for _ in 0..2 {

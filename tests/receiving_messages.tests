@@ -1,15 +1,11 @@
-import ldpc { Score }
 import ldpc/messages {
   MessageReceiver, MessageSender, NoSuchBlock, NoSuchPiece, Unfinished, WrongScoreCount,
 }
 import random
 import sim
 import ./helpers { clean_scores }
-import ./links { PlanRecipe, counting, listed, undamaged, usual_plan, usual_receiver, usual_sender }
-
-fn only_first(count: Size, take scores: List<Score>) -> List<Score> {
-  scores[count..].fill(0)
-  scores
+import ./links {
+  PlanRecipe, counting, jammed_piece, listed, right_piece, silence, usual_receiver, usual_sender,
 }
 
 test "the first pieces give the message, in reverse order and however weak" {
@@ -26,7 +22,7 @@ test "the first pieces give the message, in reverse order and however weak" {
 }
 
 test "an empty message is returned by the first attempt" {
-  var receiver = MessageReceiver(usual_plan(), 1, 0)
+  var receiver = usual_receiver(0)
   expect receiver.block_count() == 0 and receiver.attempt() == :message([])
 }
 
@@ -51,11 +47,11 @@ test "undamaged first pieces give any message, with no rounds" (
 
 test "the request is for the piece heard fewest times, and the lowest on a tie" {
   sender = usual_sender()
-  faint = only_first(100, undamaged(sender, 1))
+  faint = right_piece(sender, 1, lost: 1180)
   var receiver = usual_receiver()
-  receiver.add(0, 0, undamaged(sender, 0))
+  receiver.add(0, 0, right_piece(sender, 0))
   receiver.add(1, 0, faint)
-  receiver.add(2, 0, only_first(0, undamaged(sender, 2)))
+  receiver.add(2, 0, silence(704))
   expect listed(receiver.attempt()) is [
     Unfinished { block: 1, reason: :unmet_checks(_), next_piece: 1 },
     Unfinished { block: 2, reason: :nothing_heard, next_piece: 0 },
@@ -63,7 +59,8 @@ test "the request is for the piece heard fewest times, and the lowest on a tie" 
   expect receiver.bytes_in(0) == counting(124) and receiver.bytes_in(1) is none
 
   for piece in 1..=4 {
-    receiver.add(1, piece, only_first(1, undamaged(sender, 1, piece)))
+    all_but_one = sender.piece(1, piece).size - 1
+    receiver.add(1, piece, right_piece(sender, 1, piece, lost: all_but_one))
   }
 
   expect listed(receiver.attempt())[0].next_piece == 0
@@ -73,7 +70,7 @@ test "the request is for the piece heard fewest times, and the lowest on a tie" 
 }
 
 test "pieces that cancel out were still heard" {
-  scores = undamaged(usual_sender(), 0)
+  scores = right_piece(usual_sender(), 0)
   var receiver = usual_receiver()
   receiver.add(0, 0, scores)
   receiver.add(0, 0, scores.map(score => -score))
@@ -84,21 +81,21 @@ test "pieces that cancel out were still heard" {
 test "only an attempt finishes a block, and then it stays finished" {
   sender = usual_sender()
   var receiver = usual_receiver()
-  receiver.add(0, 0, undamaged(sender, 0))
+  receiver.add(0, 0, right_piece(sender, 0))
   expect receiver.bytes_in(0) is none
   _ = receiver.attempt()
 
-  inverted = undamaged(sender, 0).map(score => -score)
+  inverted = right_piece(sender, 0).map(score => -score)
   for _ in 0..200 { receiver.add(0, 0, inverted) }
   expect receiver.bytes_in(0) == counting(124)
 
-  for block in 1..3 { receiver.add(block, 0, undamaged(sender, block)) }
+  for block in 1..3 { receiver.add(block, 0, right_piece(sender, block)) }
   expect receiver.attempt() == :message(counting())
 }
 
 test "a refusal changes nothing, whether or not the block is finished" {
   var receiver = usual_receiver()
-  receiver.add(0, 0, only_first(each(0, 100, 1280), undamaged(usual_sender(), 0)))
+  receiver.add(0, 0, right_piece(usual_sender(), 0, lost: each(1280, 1180, 0)))
   before = receiver.attempt()
 
   scores = List.filled(1280, i8(-20))
@@ -118,7 +115,7 @@ test "a refusal changes nothing, whether or not the block is finished" {
 }
 
 test "a new limit on rounds decodes a block again" {
-  var scores = undamaged(usual_sender(), 0), receiver = usual_receiver()
+  var scores = right_piece(usual_sender(), 0), receiver = usual_receiver()
   scores[..30].fill(0)
   receiver.add(0, 0, scores)
   expect listed(receiver.attempt(max_rounds: 0))[0].reason is :unmet_checks(_)
@@ -143,19 +140,18 @@ fn Kind.decodes(self, edit receiver: MessageReceiver, max_rounds: Size = 50) -> 
 
 test "neither kind of attempt decodes a block again unless its scores or the limit changed" {
   (first, second) = (each(Kind.all), each(Kind.all))
-  zeros = List.filled(1280, i8(20))
   var receiver = usual_receiver()
   expect not first.decodes(edit receiver)
 
-  receiver.add(0, 0, zeros)
+  receiver.add(0, 0, jammed_piece())
   expect first.decodes(edit receiver)
   expect not second.decodes(edit receiver)
 
-  receiver.add(0, 0, only_first(0, zeros))
-  expect receiver.add(0, 1, zeros) fails WrongScoreCount { .. }
+  receiver.add(0, 0, silence(1280))
+  expect receiver.add(0, 1, jammed_piece()) fails WrongScoreCount { .. }
   expect not second.decodes(edit receiver)
 
-  receiver.add(0, 0, zeros)
+  receiver.add(0, 0, jammed_piece())
   expect first.decodes(edit receiver)
   expect second.decodes(edit receiver, 49)
   expect not first.decodes(edit receiver, 49)
@@ -169,7 +165,7 @@ test "of a piece's faults, the block is named first, then the piece, then the co
 }
 
 test "an empty message has no block 0" {
-  var receiver = MessageReceiver(usual_plan(), 1, 0)
+  var receiver = usual_receiver(0)
   expect receiver.attempt_block(0) fails NoSuchBlock { block: 0, block_count: 0 }
   expect receiver.forget_block(0) fails NoSuchBlock { block: 0, block_count: 0 }
   expect receiver.bytes_in(0) fails NoSuchBlock { block: 0, block_count: 0 }

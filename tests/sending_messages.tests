@@ -1,6 +1,6 @@
 import ldpc { TooLittleParity }
 import ldpc/messages { BadPlan, MessageSender, NoSuchBlock, NoSuchPiece, Plan }
-import ./links { PlanRecipe, counting, usual_plan, usual_sender }
+import ./links { PlanRecipe, counting, usual_sender }
 
 fn pieces_of(sender: MessageSender, block: Int) -> List<List<Bool>> {
   List.filled_by(sender.piece_count(), piece => sender.piece(block, piece))
@@ -16,7 +16,7 @@ test "300 bytes make three blocks of five pieces" {
 
 test "no block is empty" {
   (length, block_count) = each((0, 0), (1, 1), (124, 1), (248, 2), (249, 3))
-  expect MessageSender(usual_plan(), 1, counting(length)).block_count() == block_count
+  expect usual_sender(length).block_count() == block_count
 }
 
 test "the pieces have no filler, for any plan" (recipe: PlanRecipe, message: List<u8>) {
@@ -40,7 +40,7 @@ test "the sender refuses a block or piece that doesn't exist" {
     expect sender.piece(0, piece) fails NoSuchPiece { piece, piece_count: 5 }
   }
 
-  expect MessageSender(usual_plan(), 1, []).piece(0, 0) fails NoSuchBlock { .. }
+  expect usual_sender(0).piece(0, 0) fails NoSuchBlock { .. }
 }
 
 test "a plan needs bytes, bits and enough parity for a block with its checksum" {
