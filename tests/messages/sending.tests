@@ -1,6 +1,6 @@
 import ldpc { TooLittleParity }
 import ldpc/messages { BadPlan, MessageSender, NoSuchBlock, NoSuchPiece, Plan }
-import ./links { PlanRecipe, counting, usual_sender }
+import ./fixtures { PlanRecipe, counting, usual_sender }
 
 fn pieces_of(sender: MessageSender, block: Int) -> List<List<Bool>> {
   List.filled_by(sender.piece_count(), piece => sender.piece(block, piece))

@@ -1,5 +1,5 @@
 import ldpc/messages { NoSuchBlock, Unfinished }
-import ./links { counting, listed, right_piece, silence, unheard, usual_receiver, usual_sender }
+import ./fixtures { counting, listed, right_piece, silence, unheard, usual_receiver, usual_sender }
 
 test "a jammed block can be forgotten, and the others are kept" {
   sender = usual_sender()

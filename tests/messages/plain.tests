@@ -5,8 +5,8 @@ import crc
 import ldpc { Code, Receiver, Score }
 import random
 import ldpc/messages { Attempt, BlockAttempt, MessageReceiver, MessageSender, Reason, Unfinished }
-import ./helpers { clean_scores, noisy_scores, plain_score }
-import ./links { PlanRecipe }
+import ../helpers { clean_scores, noisy_scores, plain_score }
+import ./fixtures { PlanRecipe }
 
 data PlainBlock {
   code: Code,

@@ -1,6 +1,6 @@
 import ldpc/messages { MessageReceiver, MessageSender, Plan }
-import ./helpers { noisy_scores }
-import ./links {
+import ../helpers { noisy_scores }
+import ./fixtures {
   counting, jammed_piece, listed, right_piece, usual_plan, usual_receiver, usual_sender,
 }
 

@@ -2,7 +2,7 @@
 
 import ldpc { Score }
 import ldpc/messages { Attempt, MessageReceiver, MessageSender, Plan, Unfinished }
-import ./helpers { UpTo300, clean_scores, least_parity }
+import ../helpers { UpTo300, clean_scores, least_parity }
 
 pub fn usual_plan() -> Plan {
   Plan(seed: 7, block_bytes: 124, parity_bits: 256, extra_bits: 768, piece_bits: 200)

@@ -1,7 +1,7 @@
 import ldpc { BadGain }
 import ldpc/messages { NoSuchBlock, NoSuchPiece, WrongScoreCount }
-import ./helpers { each_faint_link, levels_of }
-import ./links { counting, listed, right_piece, unheard, usual_receiver, usual_sender }
+import ../helpers { each_faint_link, levels_of }
+import ./fixtures { counting, listed, right_piece, unheard, usual_receiver, usual_sender }
 
 test "measurements and scores make up a message" {
   sender = usual_sender()

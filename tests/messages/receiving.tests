@@ -3,8 +3,8 @@ import ldpc/messages {
 }
 import random
 import sim
-import ./helpers { clean_scores }
-import ./links {
+import ../helpers { clean_scores }
+import ./fixtures {
   PlanRecipe, counting, jammed_piece, listed, right_piece, silence, usual_receiver, usual_sender,
 }
 

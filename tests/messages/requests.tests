@@ -1,6 +1,6 @@
 import ldpc { BadGain }
 import ldpc/messages { MessageReceiver, MessageSender, Unfinished, WrongScoreCount }
-import ./links {
+import ./fixtures {
   PlanRecipe, counting, listed, right_piece, silence, unheard, usual_receiver, usual_sender,
 }
 

@@ -1,6 +1,6 @@
 import sim
 import ldpc/messages { MessageReceiver, MessageSender, NoSuchBlock, Unfinished }
-import ./links { PlanRecipe, counting, right_piece, unheard, usual_receiver, usual_sender }
+import ./fixtures { PlanRecipe, counting, right_piece, unheard, usual_receiver, usual_sender }
 
 test "blocks can be attempted one at a time" {
   sender = usual_sender()
