@@ -85,16 +85,6 @@ test "inverting one or two bits never makes a valid block with another payload" 
   }
 }
 
-// This records a weakness too. The wrong block is valid, and fits the scores better.
-test "one strong wrong score can give a wrong payload" {
-  code = Code(7, 4096, 512)
-  var scores = List.filled(code.block_bits(), i8(24))
-  scores[608] = -127
-  wrong = List.filled_by(code.block_bits(), at => [608, 1008, 4507, 4550].has(at))
-  expect is_codeword(code, wrong)
-  expect receive(code, scores).decode() is :decoded(decoded) and decoded.block == wrong
-}
-
 test "a burst of 16 inverted bits is repaired wherever it starts" {
   code = each_code()
   payload = random_payload(code, 7)

@@ -1,7 +1,7 @@
 // Evidence that's much surer of some bits than of the rest.
 
 import ldpc { Code }
-import ./helpers { clean_scores, noisy_scores, payload_of, random_payload, receive }
+import ./helpers { clean_scores, is_codeword, noisy_scores, payload_of, random_payload, receive }
 
 test "hearing one bit again and again doesn't spoil a block that decodes" {
   code = Code(2, 1024, 1024)
@@ -69,4 +69,14 @@ test "extra parity that's too faint to help doesn't spoil it either" (sent: u16)
   faint = noisy_scores(block[1280..], 20.0, 2).map(score => score.sign())
   receiver.add(1280, faint.first_items(sent))
   expect payload_of(receiver.decode()) == payload
+}
+
+// This records a weakness. The wrong block is valid, and fits the scores better.
+test "one strong wrong score can give a wrong payload" {
+  code = Code(7, 4096, 512)
+  var scores = List.filled(code.block_bits(), i8(24))
+  scores[608] = -127
+  wrong = List.filled_by(code.block_bits(), at => [608, 1008, 4507, 4550].has(at))
+  expect is_codeword(code, wrong)
+  expect receive(code, scores).decode() is :decoded(decoded) and decoded.block == wrong
 }

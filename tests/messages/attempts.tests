@@ -1,6 +1,11 @@
+// Attempting one block at a time, and when either kind of attempt decodes a block again.
+
 import sim
-import ldpc/messages { MessageReceiver, MessageSender, NoSuchBlock, Unfinished }
-import ./fixtures { PlanRecipe, counting, right_piece, unheard, usual_receiver, usual_sender }
+import ldpc/messages { MessageReceiver, MessageSender, NoSuchBlock, Unfinished, WrongScoreCount }
+import ./fixtures {
+  PlanRecipe, counting, jammed_piece, listed, right_piece, silence, unheard, usual_receiver,
+  usual_sender,
+}
 
 test "blocks can be attempted one at a time" {
   sender = usual_sender()
@@ -42,4 +47,46 @@ test "a block costs the same however many others there are" (
   lost: u8,
 ) {
   expect bytes_allocated(recipe, 1 + Int(others), lost) == bytes_allocated(recipe, 1, lost)
+}
+
+test "a new limit on rounds decodes a block again" {
+  var receiver = usual_receiver()
+  receiver.add(0, 0, right_piece(usual_sender(), 0, lost: 30))
+  expect listed(receiver.attempt(max_rounds: 0))[0].reason is :unmet_checks(_)
+
+  _ = receiver.attempt()
+  expect receiver.bytes_in(0) == counting(124)
+}
+
+type Kind = whole | one_block
+
+// Decoding copies a block's 2,048 totals, which is far more than an attempt otherwise allocates.
+fn Kind.decodes(self, edit receiver: MessageReceiver, max_rounds: Size = 50) -> Bool {
+  allocated = sim.bytes_allocated(() => {
+    match self {
+      :whole => _ = receiver.attempt(max_rounds)
+      :one_block => _ = receiver.attempt_block(0, max_rounds)
+    }
+  })
+
+  allocated >= 8 * 2048
+}
+
+test "neither kind of attempt decodes a block again unless its scores or the limit changed" {
+  (first, second) = (each(Kind.all), each(Kind.all))
+  var receiver = usual_receiver()
+  expect not first.decodes(edit receiver)
+
+  receiver.add(0, 0, jammed_piece())
+  expect first.decodes(edit receiver)
+  expect not second.decodes(edit receiver)
+
+  receiver.add(0, 0, silence(1280))
+  expect receiver.add(0, 1, jammed_piece()) fails WrongScoreCount { .. }
+  expect not second.decodes(edit receiver)
+
+  receiver.add(0, 0, jammed_piece())
+  expect first.decodes(edit receiver)
+  expect second.decodes(edit receiver, 49)
+  expect not first.decodes(edit receiver, 49)
 }

@@ -1,4 +1,4 @@
-// Helpers for the tests of whole messages.
+// The plans, messages and pieces that these tests share.
 
 import ldpc { Score }
 import ldpc/messages { Attempt, MessageReceiver, MessageSender, Plan, Unfinished }

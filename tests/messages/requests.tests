@@ -1,7 +1,43 @@
+// Which piece a receiver asks for, and how hearings and silence count toward that.
+
 import ldpc { BadGain }
 import ldpc/messages { MessageReceiver, MessageSender, Unfinished, WrongScoreCount }
+import ../helpers { levels_of }
 import ./fixtures {
   PlanRecipe, counting, listed, right_piece, silence, unheard, usual_receiver, usual_sender,
+}
+
+test "the request is for the piece heard fewest times, and the lowest on a tie" {
+  sender = usual_sender()
+  faint = right_piece(sender, 1, lost: 1180)
+  var receiver = usual_receiver()
+  receiver.add(0, 0, right_piece(sender, 0))
+  receiver.add(1, 0, faint)
+  receiver.add(2, 0, silence(704))
+  expect listed(receiver.attempt()) is [
+    Unfinished { block: 1, reason: :unmet_checks(_), next_piece: 1 },
+    Unfinished { block: 2, reason: :nothing_heard, next_piece: 0 },
+  ]
+  expect receiver.bytes_in(0) == counting(124) and receiver.bytes_in(1) is none
+
+  for piece in 1..=4 {
+    all_but_one = sender.piece(1, piece).size - 1
+    receiver.add(1, piece, right_piece(sender, 1, piece, lost: all_but_one))
+  }
+
+  expect listed(receiver.attempt())[0].next_piece == 0
+
+  receiver.add(1, 0, faint)
+  expect listed(receiver.attempt())[0].next_piece == 1
+}
+
+test "pieces that cancel out were still heard" {
+  scores = right_piece(usual_sender(), 0)
+  var receiver = usual_receiver()
+  receiver.add(0, 0, scores)
+  receiver.add(0, 0, scores.map(score => -score))
+  expect listed(receiver.attempt())[0]
+    is Unfinished { block: 0, reason: :unmet_checks(_), next_piece: 1 }
 }
 
 test "a silent piece doesn't stop the next from being asked for" {
@@ -90,4 +126,12 @@ test "extra parity that comes first opens its block, so a silent piece 0 then co
 
   receiver.add(0, 0, silence(1280))
   expect receiver.attempt_block(0) == :unfinished(Unfinished { ..first, next_piece: 2 })
+}
+
+test "a piece whose measurements all say nothing isn't heard, however often it comes" {
+  sender = usual_sender()
+  silent = levels_of(sender.piece(0, 0), each(0.0, F64.nan()))
+  var receiver = usual_receiver()
+  for _ in 0..5 { receiver.add_measurements(0, 0, silent, 24.0) }
+  expect listed(receiver.attempt())[0] == unheard(0)
 }

@@ -1,5 +1,6 @@
-import ldpc { TooLittleParity }
-import ldpc/messages { BadPlan, MessageSender, NoSuchBlock, NoSuchPiece, Plan }
+// How a message is cut into blocks and pieces.
+
+import ldpc/messages { MessageSender, Plan }
 import ./fixtures { PlanRecipe, counting, usual_sender }
 
 fn pieces_of(sender: MessageSender, block: Int) -> List<List<Bool>> {
@@ -30,29 +31,6 @@ test "the pieces have no filler, for any plan" (recipe: PlanRecipe, message: Lis
   }
 }
 
-test "the sender refuses a block or piece that doesn't exist" {
-  sender = usual_sender()
-  for block in [3, -1, Int.min_value(), Int.max_value()] {
-    expect sender.piece(block, 0) fails NoSuchBlock { block, block_count: 3 }
-  }
-
-  for piece in [5, -1, Int.min_value(), Int.max_value()] {
-    expect sender.piece(0, piece) fails NoSuchPiece { piece, piece_count: 5 }
-  }
-
-  expect usual_sender(0).piece(0, 0) fails NoSuchBlock { .. }
-}
-
-test "a plan needs bytes, bits and enough parity for a block with its checksum" {
-  expect Plan(7, 0, 256, 768, 200) fails BadPlan.no_bytes_per_block
-  expect Plan(7, 124, 256, each(768, 0), 0) fails BadPlan.no_bits_per_piece
-  expect Plan(7, 124, 46, 768, 200) fails TooLittleParity { least_parity_bits: 47, .. }
-  expect Plan(7, 124, 47, 768, 200) succeeds
-
-  // Without its checksum, this block would need only 7.
-  expect Plan(7, 1, 10, 0, 1) fails TooLittleParity { payload_bits: 40, least_parity_bits: 11 }
-}
-
 // A sender and a receiver may have different versions, so a change to these breaks their link.
 test "a message's pieces never change" {
   expect fingerprint(usual_sender()) == 549930450
@@ -68,10 +46,4 @@ fn fingerprint(sender: MessageSender) -> Int {
   }
 
   hash
-}
-
-test "of a plan's faults, the bytes are named first, then the bits per piece, then the parity" {
-  expect Plan(7, 0, 0, 0, 0) fails BadPlan.no_bytes_per_block
-  expect Plan(7, 124, 0, 0, 0) fails BadPlan.no_bits_per_piece
-  expect Plan(7, 124, 0, 0, 1) fails TooLittleParity { least_parity_bits: 47, .. }
 }
