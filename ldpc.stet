@@ -10,6 +10,7 @@ import ./graph { Graph, covers_once, has_no_squares, share_one_bit, valid_if_all
 import ./guess
 import ./layout
 import ./min_sum
+import ./scaling
 import ./sent { Sent, agrees, all_agree }
 
 // How sure a receiver is of a bit. A positive score says that it's 0, a negative one that it's 1,
@@ -266,7 +267,7 @@ pub fn Receiver.decode(self, max_rounds: Size = default_max_rounds) -> Outcome {
   }
 
   // The exceptions are sums, which only overflow after 2^56 scores, or with that many edges.
-  claim never panics except [min_sum.Evidence.of, prelude.Int.abs, min_sum.message_count]
+  claim never panics except [scaling.Statistics.of, prelude.Int.abs, min_sum.message_count]
   claim terminates
 
   as_heard = signs_of(@totals)

@@ -9,19 +9,11 @@ import ./graph { Edge, Graph, Lane, Layer, has_no_repeats, has_no_squares, lanes
 import ./guess { Guess }
 import ./layout { is_laid_out }
 import ./packed
+import ./scaling { Scale, Statistics, capped, magnitude }
 import ./sent { Sent, agrees, all_agree, layers_are_even }
 
-// The evidence is scaled until its strongest bit is this many bits wide.
-const evidence_width = 9
-
-// A total can be this many bits wider than those that decide the block, before it's capped.
-const most_lead = 3
-
-// Scaling down squeezes the weakest totals into this range, where they can still be told apart.
-const weak_range = 24
-
 // A message has to overrule a whole run of wrong bits along the chain of parity, so it can be eight
-// times the strongest evidence. A belief can hold eight of those before it saturates.
+// times the strongest scaled total. A belief can hold eight of those before it saturates.
 const strongest_message: u16 = 4095
 
 // About this many layers' columns fit in a processor's own cache.
@@ -52,12 +44,12 @@ pub fn propose(graph: Graph, totals: [Int], max_rounds: Size) -> Proposal {
     if sent.explains(graph, totals) and graph.core_is_heard(totals) { not result.signs.has(0) }
   }
 
-  claim never panics except [Evidence.of, prelude.Int.abs, message_count]
+  claim never panics except [Statistics.of, prelude.Int.abs, message_count]
 
   proof layout.edges_are_inside(graph)
-  evidence = capped(totals, graph.payload_bits)
-  scale = Scale.of(evidence)
-  var beliefs = initial_beliefs(graph, evidence, scale)
+  capped_totals = capped(totals, graph.payload_bits)
+  scale = Scale.of(capped_totals)
+  var beliefs = initial_beliefs(graph, capped_totals, scale)
   var guess = Guess {
     ones: List.filled(graph.column_count(), 0),
     unknown: List.filled(graph.column_count(), 0),
@@ -162,78 +154,6 @@ fn fill_in_unheard(graph: Graph, heard: [u32], edit guess: Guess) {
   }
 }
 
-// Cuts down the totals that are far above the rest. It takes `payload_bits` totals to decide a
-// block, and if fewer than that set the scale, the others would shrink to their bare signs.
-simd fn capped(totals: [Int], payload_bits: Size) -> List<Int> {
-  claim result.size == totals.size
-    and every at, total in totals { result[at].sign() == total.sign() }
-  claim never panics except [prelude.Int.abs]
-
-  var magnitudes = 0
-  for total in totals { magnitudes |= total.abs() }
-
-  var width = magnitudes.bit_width()
-  while width > most_lead + 1 {
-    decreases width
-
-    deciding = 1 << (width - most_lead - 1)
-    if totals.count(total => total.abs() >= deciding) >= payload_bits { break }
-    width -= 1
-  }
-
-  limit = Int.max_value() >> (63 - max(width, 1))
-  totals.map(total => total.clamp(-limit, limit))
-}
-
-// `magnitudes` is as many bits wide as the strongest total, and `heard` counts those that aren't 0.
-pub data Evidence { magnitudes: Int, sum: Int, heard: Int }
-
-pub simd fn Evidence.of(totals: [Int]) -> Evidence {
-  claim result.describes(totals)
-
-  var magnitudes = 0, sum = 0, heard = 0
-  for done, total in totals {
-    invariant Evidence { magnitudes, sum, heard }.describes(totals[..done])
-
-    magnitudes |= total.abs()
-    sum += total.abs()
-    heard += Int(total != 0)
-  }
-
-  Evidence { magnitudes, sum, heard }
-}
-
-// Totals are shifted `up` or `down`, to make the best use of 16 bits. `discount` is the most that's
-// taken off a message. It's a share of the mean evidence, so the caller's own scale doesn't matter.
-data Scale { up: Int, down: Int, discount: u16 }
-
-fn Scale.of(totals: [Int]) -> Scale {
-  claim result.fits(0) and every total in totals { result.fits(total) }
-  claim never panics except [Evidence.of, prelude.Int.abs]
-
-  evidence = Evidence.of(totals)
-  width = evidence.magnitudes.bit_width()
-  up = max(evidence_width - width, 0)
-  down = max(width - evidence_width, 0)
-  prove evidence.sum <= evidence.heard * (1 << width)
-  prove (evidence.sum << up) >> down <= evidence.heard * 512
-  mean = ((evidence.sum << up) >> down) / max(evidence.heard, 1)
-  Scale { up, down, discount: u16(mean * 5 / 32) }
-}
-
-// A weak total is shrunk no further than twice its square root. The strong ones may not be enough
-// to decide the block, and bare signs repair much less.
-fn Scale.apply(self, total: Int) -> i16 {
-  proved require @fits(total)
-  claim result.sign() == total.sign()
-  claim never panics
-
-  scaled = (total.abs() << @up).ceil_div(1 << @down)
-  if scaled >= weak_range { return i16(total.sign() * scaled) }
-  squeezed = (4 * min(total.abs(), weak_range * weak_range / 4)).isqrt()
-  i16(total.sign() * max(scaled, min(squeezed, total.abs())))
-}
-
 simd fn initial_beliefs(graph: Graph, totals: [Int], scale: Scale) -> Beliefs {
   proved require is_laid_out(graph) and totals.size == graph.block_bits()
   proved require scale.fits(0) and every total in totals { scale.fits(total) }
@@ -255,7 +175,7 @@ simd fn initial_beliefs(graph: Graph, totals: [Int], scale: Scale) -> Beliefs {
     start = column * graph.width - padding
     var row = [i16(0); lanes]
     if scale.down == 0 and 0 <= start <= totals.size - lanes {
-      // These totals fit in `evidence_width` bits, so nothing wraps.
+      // These totals fit in `scaling.scaled_width` bits, so nothing wraps.
       for lane in 0..lanes {
         invariant starts_as(row, min(lane, graph.width), graph, totals, column)
 

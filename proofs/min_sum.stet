@@ -4,23 +4,6 @@ part of min_sum
 
 type Strengths = [u16; lanes]
 
-spec fn magnitude(number: Int) -> Int { max(number, -number) }
-
-spec fn Evidence.describes(self, totals: [Int]) -> Bool {
-  0 <= @heard <= totals.size
-    and 0 <= @magnitudes
-    and 0 <= @sum <= @heard * @magnitudes
-    and every total in totals { magnitude(total) <= @magnitudes }
-}
-
-// Says that a total fits in `evidence_width` bits once it's scaled.
-spec fn Scale.fits(self, total: Int) -> Bool {
-  0 <= @up <= evidence_width
-    and 0 <= @down <= 63 - evidence_width
-    and (@up == 0 or @down == 0)
-    and magnitude(total) < 1 << (evidence_width - @up + @down)
-}
-
 spec fn Beliefs.is_whole(self) -> Bool {
   @turns.size == @columns.size
     and (every turn in @turns { turn < 32 })
