@@ -9,6 +9,11 @@ const most_lead = 3
 // Scaling down squeezes the weakest totals into this range, where they can still be told apart.
 const weak_range = 24
 
+// The discount is this many 32nds of the mean total. That's a tuned value, with no formula behind
+// it, and changing it changes which blocks decode. For 16,384 + 16,384 bits at 1.2 dB,
+// bench/main.stet takes the fewest rounds from 3 to 5, and at 16 about a tenth of its blocks stick.
+const discount_32nds = 5
+
 // Cuts down the totals that are far above the rest. It takes `payload_bits` totals to decide a
 // block, and if fewer than that set the scale, the others would shrink to their bare signs.
 pub simd fn capped(totals: [Int], payload_bits: Size) -> List<Int> {
@@ -66,7 +71,7 @@ pub fn Scale.of(totals: [Int]) -> Scale {
   prove statistics.sum <= statistics.heard * (1 << width)
   prove (statistics.sum << up) >> down <= statistics.heard * 512
   mean = ((statistics.sum << up) >> down) / max(statistics.heard, 1)
-  Scale { up, down, discount: u16(mean * 5 / 32) }
+  Scale { up, down, discount: u16(mean * discount_32nds / 32) }
 }
 
 // A weak total is shrunk no further than twice its square root. The strong ones may not be enough
