@@ -38,6 +38,31 @@ pub fn unmet_checks(graph: Graph, scores: [i8]) -> List<Size> {
   claim lists_unmet(graph, scores, result, graph.check_count)
   claim never panics
 
+  find_unmet(graph, scores, :all)
+}
+
+// Says whether `unmet_checks` would be empty, without the cost of listing them.
+pub fn meets_every_check(graph: Graph, scores: [i8]) -> Bool {
+  require scores.size == graph.block_bits()
+  proved require is_laid_out(graph)
+  claim result == every check in 0..graph.check_count { graph.holds(check, scores) }
+  claim never panics
+
+  find_unmet(graph, scores, :first).is_empty()
+}
+
+type Wanted = first | all
+
+inline fn find_unmet(graph: Graph, scores: [i8], wanted: Wanted) -> List<Size> {
+  proved require scores.size == graph.block_bits() and is_laid_out(graph)
+  claim if wanted is :first and result.size > 0 {
+    result[0] < graph.check_count and not graph.holds(result[0], scores)
+  } else {
+    lists_unmet(graph, scores, result, graph.check_count)
+  }
+
+  claim never panics
+
   proof layout.edges_are_inside(graph)
   guess = Guess.of(graph, scores)
   var checks = List<Size>()
@@ -55,44 +80,13 @@ pub fn unmet_checks(graph: Graph, scores: [i8]) -> List<Size> {
     for check in first..end {
       invariant lists_unmet(graph, scores, checks, min(check, graph.check_count))
 
-      if (unmet >> (check - first)) & 1 == 1 { checks.push(check) }
+      if (unmet >> (check - first)) & 1 == 0 { continue }
+      checks.push(check)
+      if wanted is :first { return checks }
     }
   }
 
   checks
-}
-
-// Says whether `unmet_checks` would be empty, without the cost of listing them.
-pub fn meets_every_check(graph: Graph, scores: [i8]) -> Bool {
-  require scores.size == graph.block_bits()
-  proved require is_laid_out(graph)
-  claim result == every check in 0..graph.check_count { graph.holds(check, scores) }
-  claim never panics
-
-  proof layout.edges_are_inside(graph)
-  guess = Guess.of(graph, scores)
-  for at, layer in graph.layers {
-    invariant every check in 0..min(at * graph.width, graph.check_count) {
-      graph.holds(check, scores)
-    }
-
-    prove every edge in layer.edges { edge.column < graph.column_count() }
-    unmet = guess.unmet_lanes(layer)
-    first = at * graph.width
-    end = min(first + graph.width, graph.check_count)
-    prove every check in first..end {
-      has_bit32(unmet, check - first) != graph.holds(check, scores)
-    } by {
-      lane_is_check(graph, scores, guess, at, check)
-    }
-
-    if unmet == 0 { continue }
-    for check in first..end {
-      if (unmet >> (check - first)) & 1 == 1 { return false }
-    }
-  }
-
-  true
 }
 
 // Says that `checks` has just those below `end` that don't hold, in order.
