@@ -43,13 +43,14 @@ fn light_count(payload_columns: Size) -> Size { payload_columns * 72 / 100 }
 // Returns how many pairs of checks the chain and the hub leave free, in a core of single checks.
 fn free_pairs(checks: Size) -> Int { checks * (checks - 1) / 2 - (checks - 1) - 3 }
 
-spec fn has_room(checks: Int, payload_bits: Int) -> Bool {
-  checks >= 5 and checks * (checks - 3) >= 2 * payload_bits + 4
+// Says that the parity leaves a pair of checks free for each bit of the payload.
+pub spec fn is_enough_parity(payload_bits: Int, parity_bits: Int) -> Bool {
+  parity_bits >= 5 and parity_bits * (parity_bits - 3) >= 2 * payload_bits + 4
 }
 
 // Each payload bit needs a pair of checks that no other bit has.
 pub fn least_parity_bits(payload_bits: Size) -> Size {
-  claim every bits: Size { (bits >= result) == has_room(bits, payload_bits) }
+  claim every bits: Size { (bits >= result) == is_enough_parity(payload_bits, bits) }
 
   var checks = max(least_core_layers, (2 * payload_bits).isqrt())
   while free_pairs(checks) < payload_bits {
@@ -82,7 +83,8 @@ pub fn build(seed: Int, payload_bits: Size, parity_bits: Size, extra_bits: Size)
 
 // Returns the strongest core that fits.
 fn build_core(edit rng: Rng, payload_bits: Size, core_bits: Size) -> Draft {
-  proved require has_room(core_bits, payload_bits) and payload_bits + core_bits <= most_block_bits
+  proved require is_enough_parity(payload_bits, core_bits)
+    and payload_bits + core_bits <= most_block_bits
   claim is_core(result, payload_bits) and result.layers.size * result.width <= core_bits
   claim covers_payload(result, payload_bits)
   claim never panics
@@ -291,7 +293,7 @@ fn deal_edge(
 fn pair_payload(edit draft: Draft, edit rng: Rng, payload_bits: Size) -> Bool {
   proved require is_bare_core(draft, payload_bits)
   claim draft.has_shape_of(old draft) and is_core(draft, payload_bits)
-  claim if has_room(draft.layers.size, payload_bits) { result }
+  claim if is_enough_parity(payload_bits, draft.layers.size) { result }
   claim if result { covers_payload(draft, payload_bits) }
 
   proof chain_leaves_pairs(draft, payload_bits, draft.layers.size)

@@ -75,7 +75,7 @@ pub fn Code.new(seed: Int, payload_bits: Size, parity_bits: Size, extra_bits: Si
 
 // For claims: any parity is accepted that leaves a pair of checks free for each bit of the payload.
 pub spec fn is_enough_parity(payload_bits: Int, parity_bits: Int) -> Bool {
-  parity_bits >= 5 and parity_bits * (parity_bits - 3) >= 2 * payload_bits + 4
+  build.is_enough_parity(payload_bits, parity_bits)
 }
 
 pub fn Code.payload_bits(self) -> Size { @graph.payload_bits }
