@@ -3,21 +3,18 @@
 // Usage: arrivals LENGTH
 
 import ldpc
-import ldpc/messages { MessageReceiver, MessageSender, Plan }
+import ./setup { Transfer }
 
 fn measure(length: Size) {
-  message = List.filled_by(length, at => u8(at % 251))
-  start = Clock.monotonic()
-  plan = Plan(seed: 7, block_bytes: 124, parity_bits: 256, extra_bits: 768, piece_bits: 200)
-  sender = MessageSender(plan, 1, message)
-  var receiver = MessageReceiver(plan, 1, length)
+  var transfer = Transfer(length)
+  sender = transfer.sender
+  edit receiver = transfer.receiver
   for block in 0..sender.block_count() {
     receiver.add(block, 0, ldpc.scores_of(sender.piece(block, 0), 24))
     if receiver.attempt_block(block) is not :finished { panic("block {block} isn't finished") }
   }
 
-  if receiver.attempt() != :message(message) { panic("the message is wrong") }
-  Console.print("{sender.block_count()} blocks arrived in {Clock.monotonic() - start}")
+  transfer.finish()
 }
 
 fn usage() -> u8 {

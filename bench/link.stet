@@ -7,15 +7,13 @@
 // a run of ERASED_BITS scored as 0, and one of INVERTED_BITS, each at a random place.
 
 import random { Rng }
-import ldpc/messages { MessageReceiver, MessageSender, Plan }
-
-const gain = 24.0
+import ./setup { Transfer, gain, noisy_levels }
 
 type Form = scores | measurements
 data Link { form: Form, noise: F64, erased_bits: Size, inverted_bits: Size }
 
 fn Link.carry(self, bits: [Bool], edit rng: Rng) -> List<F64> {
-  var levels = bits.map(bit => (if bit { -1.0 } else { 1.0 }) + @noise * rng.normal())
+  var levels = noisy_levels(bits, @noise, edit rng)
   scale_a_run(edit levels, @erased_bits, 0.0, edit rng)
   scale_a_run(edit levels, @inverted_bits, -1.0, edit rng)
   levels
@@ -27,17 +25,16 @@ fn scale_a_run(edit levels: [F64], run_bits: Size, factor: F64, edit rng: Rng) {
   for edit level in levels[start..start + size] { level *= factor }
 }
 
+// test/large_message.sh checks the package's own rounding against this, so they share no code.
 fn score_by_hand(level: F64) -> i8 {
   score = i8((gain * level).round().to_int_clamped(-127, 127))
   if score != 0 or level == 0.0 { score } else if level > 0.0 { 1 } else { -1 }
 }
 
 fn measure(link: Link, length: Size) {
-  message = List.filled_by(length, at => u8(at % 251))
-  start = Clock.monotonic()
-  plan = Plan(seed: 7, block_bytes: 124, parity_bits: 256, extra_bits: 768, piece_bits: 200)
-  sender = MessageSender(plan, 1, message)
-  var receiver = MessageReceiver(plan, 1, length), rng = random.new(1)
+  var transfer = Transfer(length), rng = random.new(1)
+  sender = transfer.sender
+  edit receiver = transfer.receiver
   var sent_bits = 0, wrong_checksums = 0, pieces_by_turn = List<Int>()
   while receiver.attempt() is :unfinished(blocks) {
     pieces_by_turn.push(blocks.size)
@@ -54,8 +51,7 @@ fn measure(link: Link, length: Size) {
     }
   }
 
-  if receiver.attempt() != :message(message) { panic("the message is wrong") }
-  Console.print("{sender.block_count()} blocks arrived in {Clock.monotonic() - start}")
+  transfer.finish()
   Console.print("{sent_bits} bits sent, {wrong_checksums} wrong checksums")
   Console.print("pieces in each turn: {pieces_by_turn}")
 }

@@ -1,18 +1,12 @@
 // Runs blocks that are too long or too many for the ordinary tests, through optimized code.
 
-import ldpc { Code, Receiver, Score }
+import ldpc { Code, Receiver }
 import random { Rng }
-
-fn noisy_scores(block: [Bool], noise: F64, edit rng: Rng) -> List<Score> {
-  block.map(bit => {
-    level = (if bit { -1.0 } else { 1.0 }) + noise * rng.normal()
-    i8((24.0 * level).round().to_int_clamped(-127, 127))
-  })
-}
+import ./setup { noisy_scores, random_payload }
 
 // Sends the block up to each of the `ends` in turn, and returns the first that decodes it.
 fn bits_needed(code: Code, ends: [Int], noise: F64, edit rng: Rng) -> Int? {
-  payload = List.filled_by(code.payload_bits(), _ => rng.next() & 1 == 1)
+  payload = random_payload(code, edit rng)
   scores = noisy_scores(code.encode(payload), noise, edit rng)
   var receiver = Receiver(code), sent = 0
   for end in ends {

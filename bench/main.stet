@@ -4,8 +4,9 @@
 //
 // Each DECIBELS is the energy for a bit of payload over the density of the noise (Eb/N0).
 
-import ldpc { Code, Receiver, Score }
+import ldpc { Code, Receiver }
 import random { Rng }
+import ./setup { noisy_scores, random_payload }
 
 data Tally {
   flipped: Int = 0,
@@ -16,21 +17,13 @@ data Tally {
   decoding: Duration = 0s,
 }
 
-// Sends each bit as 1 or -1, with normal noise.
-fn transmit(block: [Bool], noise: F64, edit rng: Rng) -> List<Score> {
-  block.map(bit => {
-    level = (if bit { -1.0 } else { 1.0 }) + noise * rng.normal()
-    i8((24.0 * level).round().to_int_clamped(-127, 127))
-  })
-}
-
 fn Tally.send_block(edit self, code: Code, noise: F64, edit rng: Rng) {
-  payload = List.filled_by(code.payload_bits(), _ => rng.next() & 1 == 1)
+  payload = random_payload(code, edit rng)
   before_encoding = Clock.monotonic()
   block = code.encode(payload)
   @encoding += Clock.monotonic() - before_encoding
 
-  scores = transmit(block, noise, edit rng)
+  scores = noisy_scores(block, noise, edit rng)
   for at, score in scores { @flipped += Int((score < 0) != block[at]) }
 
   before_decoding = Clock.monotonic()

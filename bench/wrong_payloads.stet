@@ -2,8 +2,7 @@
 
 import ldpc { Code, Receiver }
 import random
-
-const gain = 24.0
+import ./setup { gain, noisy_levels, random_payload }
 
 // `:noise` is normal, on bits that are sent as 1 or -1. `:spikes` sends a block once for each of
 // its bits, with just that bit wrong, and as sure as a score can be.
@@ -26,12 +25,8 @@ fn Tally.decode(edit self, code: Code, payload: [Bool], levels: [F64]) {
 fn with_noise(code: Code, noise: Noise) -> Tally {
   var tally = Tally {}, rng = random.new(1)
   for _ in 0..noise.blocks {
-    payload = List.filled_by(code.payload_bits(), _ => rng.next() & 1 == 1)
-    levels = code.encode(payload).map(bit => {
-      (if bit { -1.0 } else { 1.0 }) + noise.deviation * rng.normal()
-    })
-
-    tally.decode(code, payload, levels)
+    payload = random_payload(code, edit rng)
+    tally.decode(code, payload, noisy_levels(code.encode(payload), noise.deviation, edit rng))
   }
 
   tally
