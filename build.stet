@@ -41,7 +41,7 @@ const degree_choices: List<Degrees> = [
 fn light_count(payload_columns: Size) -> Size { payload_columns * 72 / 100 }
 
 // Returns how many pairs of checks the chain and the hub leave free, in a core of single checks.
-fn free_pairs(checks: Size) -> Int { checks * (checks - 1) / 2 - (checks - 1) - 3 }
+fn pairs_left_by_chain(checks: Size) -> Int { checks * (checks - 1) / 2 - (checks - 1) - 3 }
 
 // Says that the parity leaves a pair of checks free for each bit of the payload.
 pub spec fn is_enough_parity(payload_bits: Int, parity_bits: Int) -> Bool {
@@ -53,8 +53,8 @@ pub fn least_parity_bits(payload_bits: Size) -> Size {
   claim every bits: Size { (bits >= result) == is_enough_parity(payload_bits, bits) }
 
   var checks = max(least_core_layers, (2 * payload_bits).isqrt())
-  while free_pairs(checks) < payload_bits {
-    decreases payload_bits - free_pairs(checks)
+  while pairs_left_by_chain(checks) < payload_bits {
+    decreases payload_bits - pairs_left_by_chain(checks)
 
     checks += 1
   }

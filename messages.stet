@@ -37,7 +37,7 @@ NoSuchPiece is Shown {
 // What both ends agree on. It serves any number of messages, and copies of it share their memory.
 pub type Plan { terms: Terms, full: Format }
   claim @full.byte_count > 0 and @full.keeps_to(@terms)
-  claim ldpc.is_enough_parity(8 * @full.byte_count + 32, @terms.parity_bits)
+  claim ldpc.is_enough_parity(payload_bits_for(@full.byte_count), @terms.parity_bits)
 
 // A block's piece 0 has its bytes, their checksum and `parity_bits` of parity. The pieces after
 // that share out `extra_bits` more, with `piece_bits` in each but the last.
@@ -48,7 +48,7 @@ pub fn Plan.new(
   extra_bits: Size,
   piece_bits: Size,
 ) -> Plan fails BadPlan | TooLittleParity {
-  spec payload_bits = 8 * block_bytes + 32
+  spec payload_bits = payload_bits_for(block_bytes)
   claim succeeds
     == (block_bytes > 0 and piece_bits > 0 and ldpc.is_enough_parity(payload_bits, parity_bits))
   claim if succeeds {
@@ -69,6 +69,10 @@ pub fn Plan.new(
   Plan { terms, full: Format(terms, block_bytes) }
 }
 
+// A block's payload is its bytes and then their 32-bit checksum. The claims say so for themselves,
+// and not by `checksum_bytes`, so that they'd notice a change to it.
+spec fn payload_bits_for(byte_count: Int) -> Int { 8 * byte_count + 32 }
+
 // For claims: the bytes of a message that go in one of its blocks.
 pub spec fn Plan.share_of(self, message: [u8], block: Size) -> [u8] {
   share(message, @full.byte_count, block)
@@ -84,7 +88,7 @@ data Terms { seed: Int, parity_bits: Size, extra_bits: Size, piece_bits: Size } 
 
 // How the blocks of one size are protected and sent.
 type Format { byte_count: Size, code: Code, pieces: Frozen<List<Piece>> }
-  claim @code.payload_bits() == 8 * @byte_count + 32
+  claim @code.payload_bits() == payload_bits_for(@byte_count)
   claim every piece in @pieces.value { piece.end() <= @code.block_bits() }
   claim @pieces.value.first() is some(first)
     and first.start == 0
@@ -102,7 +106,7 @@ spec fn Format.keeps_to(self, terms: Terms) -> Bool {
 }
 
 fn Format.new(terms: Terms, byte_count: Size) -> Format fails TooLittleParity {
-  claim succeeds == ldpc.is_enough_parity(8 * byte_count + 32, terms.parity_bits)
+  claim succeeds == ldpc.is_enough_parity(payload_bits_for(byte_count), terms.parity_bits)
   claim if succeeds { result.byte_count == byte_count and result.keeps_to(terms) }
 
   payload_bits = 8 * (byte_count + checksum_bytes)
@@ -151,7 +155,7 @@ spec fn Outline.share_of(self, message: [u8], block: Size) -> [u8] {
 // Says that every check holds for the bits, and that they start with the bytes and their checksum.
 spec fn carries(code: Code, label: Label, bits: [Bool], bytes: [u8]) -> Bool {
   code.is_valid(bits)
-    and code.payload_bits() == 8 * bytes.size + 32
+    and code.payload_bits() == payload_bits_for(bytes.size)
     and ldpc.spells(bytes + checksum.checksum(label, bytes), bits[..code.payload_bits()])
 }
 

@@ -61,29 +61,30 @@ fn have_right_signs(measurements: [F64], bits: [Bool]) -> Bool {
   }
 }
 
-pub data Piece { start: Size, scores: List<Score> }
+// Scores for a single block's bits, from position `start` on.
+pub data Stretch { start: Size, scores: List<Score> }
 
 // Scores that are right or 0 never give a wrong payload, however they're split up and repeated.
 pub fn is_never_misled(
   code: Code,
   payload: [Bool],
-  pieces: [Piece],
+  stretches: [Stretch],
   max_rounds: Size,
 ) -> ProofOnly<Bool> {
   require payload.size == code.payload_bits()
-  require pieces.all(piece => piece.scores.size <= code.block_bits() - piece.start)
+  require stretches.all(stretch => stretch.scores.size <= code.block_bits() - stretch.start)
   claim succeeds and result
 
   block = code.encode(payload)
-  spec are_right = every piece in pieces {
-    every at, score in piece.scores { score == 0 or (score < 0) == block[piece.start + at] }
+  spec are_right = every stretch in stretches {
+    every at, score in stretch.scores { score == 0 or (score < 0) == block[stretch.start + at] }
   }
 
   var receiver = Receiver(code)
-  for piece in pieces {
+  for stretch in stretches {
     invariant if are_right { receiver.agrees_with(block) }
 
-    receiver.add(piece.start, piece.scores)
+    receiver.add(stretch.start, stretch.scores)
   }
 
   outcome = receiver.decode(max_rounds)

@@ -4,7 +4,8 @@ part of messages
 pub type MessageSender { outline: Outline, encoded: List<List<u8>> }
   claim @encoded.size == @outline.block_count()
 
-// Give each message its own number, so that a stray piece of another can't pass for one of its own.
+// Give each message its own number. A stray piece of another then has about 1 chance in 4 billion
+// of passing for one of its own.
 pub fn MessageSender.new(plan: Plan, number: Int, message: [u8]) -> MessageSender {
   claim identical(result.outline, Outline(plan, number, message.size)) and result.sends(message)
 

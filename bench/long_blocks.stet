@@ -44,8 +44,8 @@ fn main() {
   repeated = Code(3, 32, 32, extra_bits: 2_000_000)
   if bits_needed(repeated, [2_000_064], 10.0, edit rng) is none { panic("repeats should add up") }
 
-  // The least parity is what a refusal recommends. Its code has 32 times as many edges as the
-  // other.
+  // A refusal names the least parity, so callers will try it, though README.md advises more. Its
+  // code has 32 times as many edges as the other.
   if time_to_build(1_000_000, 1416) > time_to_build(1_000_000, 1456) * 10 {
     panic("the least parity shouldn't take much longer to build than a little more")
   }

@@ -58,7 +58,7 @@ proof fn layer_leaves_pairs(draft: Draft, payload_bits: Size, second: Size, end:
   far_layers_are_unpaired(draft, payload_bits, end - 1, second)
 }
 
-// This is why `free_pairs` gives the right number.
+// This is why `pairs_left_by_chain` gives the right number.
 proof fn chain_leaves_pairs(draft: Draft, payload_bits: Size, end: Size) {
   spec count = draft.layers.size
   spec on_hub = Int(end > count / 2) + 2 * Int(end == count)
