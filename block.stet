@@ -19,17 +19,6 @@ fn Block.bytes(self) -> [u8]? {
   if self is :finished(bytes) { bytes } else { none }
 }
 
-// Only a score that isn't 0 opens a block, and a finished one ignores every piece.
-fn Block.add(edit self, format: Format, number: Size, scores: [Score]) {
-  if scores.all(score => score == 0) {
-    if edit self is :open(evidence) { evidence.add_silence(number) }
-    return
-  }
-
-  if self is :unheard { self = :open(Evidence(format)) }
-  if edit self is :open(evidence) { evidence.add(number, format.pieces.value[number], scores) }
-}
-
 // Returns why the block is still unfinished, if it is.
 fn Block.try_to_finish(edit self, label: Label, max_rounds: Size) -> Reason? {
   proved require @is_up_to_date(label)

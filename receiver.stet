@@ -1,5 +1,7 @@
-// The calls that receive a message. block.stet does their work on each block. The terms in their
-// claims are in proofs/receiver.stet, and those about the sender in proofs/right_bytes.stet.
+// The calls that receive a message. What they keep for each block is in block.stet.
+//
+// The terms in their claims are in proofs/receiver.stet, apart from those about the sender, which
+// are in proofs/right_bytes.stet.
 
 part of messages
 
@@ -57,8 +59,15 @@ pub fn MessageReceiver.add(edit self, block: Int, piece: Int, scores: [Score])
     }
   }
 
-  check_count(@outline.piece(block, piece), scores.size)
-  @blocks[block].add(@outline.format(block), piece, scores)
+  heard = @outline.piece(block, piece)
+  check_count(heard, scores.size)
+  if scores.all(score => score == 0) {
+    if edit @blocks[block] is :open(evidence) { evidence.add_silence(piece) }
+    return
+  }
+
+  if @blocks[block] is :unheard { @blocks[block] = :open(Evidence(@outline.format(block))) }
+  if edit @blocks[block] is :open(evidence) { evidence.add(piece, heard, scores) }
 }
 
 // Adds a measurement for each bit of a piece, in the order sent. They count as scores in the way
