@@ -137,6 +137,7 @@ pub fn MessageReceiver.attempt(edit self, max_rounds: Size = ldpc.default_max_ro
 
   var unfinished = List<Unfinished>()
   for at, edit block in @blocks {
+    // Of the blocks so far, just the unfinished ones are listed.
     invariant lists_unfinished(unfinished, @blocks, at)
 
     // The blocks so far have been judged, and the rest are untouched.
